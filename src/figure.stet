@@ -1,0 +1,89 @@
+// A figure is a round of moves, one to a beat, which a dancer repeats all night.
+import ./pose { Move, Pose, Stride, is_away }
+
+// `poses[i]` is the pose after i beats.
+pub type Figure {
+  pub readonly beats: Size,
+  pub readonly moves: List<Move>,
+  pub readonly poses: List<Pose>,
+}
+  claim @beats > 0 and @moves.size == @beats and @poses.size == @beats + 1
+  claim every i in 0..@beats { leads_to(@poses[i], @moves[i], @poses[i + 1]) }
+  // It comes back to its starting pose on its last beat, and on no earlier one.
+  claim @poses[@beats] == @poses[0]
+  claim every i in 1..@beats { @poses[i] != @poses[0] }
+
+pub type FigureError = unknown_move | wrong_length | does_not_return | returns_early
+
+pub spec fn leads_to(before: Pose, move: Move, after: Pose) -> Bool {
+  after.facing == move.toward
+    and is_away(before.tile, move.toward, move.footwork.length, after.tile)
+}
+
+pub fn Figure.new(beats: Size, start: Pose, moves: [Move]) -> Figure {
+  claim if succeeds {
+    result.beats == beats and result.poses[0] == start and result.moves == moves
+  }
+
+  if beats == 0 or moves.size != beats { fail FigureError.wrong_length }
+
+  var poses: List<Pose> = [start]
+  for at, move in moves {
+    invariant poses.size == at + 1 and poses[0] == start
+    invariant every i in 0..at { leads_to(poses[i], moves[i], poses[i + 1]) }
+
+    poses.push(Pose { tile: poses[at].tile.stride(move).to, facing: move.toward })
+  }
+
+  if poses[beats] != start { fail FigureError.does_not_return }
+  for i in 1..beats {
+    if poses[i] == start { fail FigureError.returns_early }
+  }
+
+  Figure { beats, moves, poses }
+}
+
+// Reads a figure with a character for each beat: N, E, S or W for a glide, n, e, s or w for a step,
+// and ^, >, v or < for a turn.
+pub fn Figure.parse(beats: Size, start: Pose, notation: Str) -> Figure {
+  var moves = List<Move>()
+  for symbol in notation.chars { moves.push(move_for(symbol)) }
+  Figure.new(beats, start, moves)
+}
+
+fn move_for(symbol: Char) -> Move {
+  Move {
+    footwork: match symbol {
+      'N' | 'E' | 'S' | 'W' => :glide
+      'n' | 'e' | 's' | 'w' => :step
+      else => :turn
+    },
+    toward: match symbol {
+      'N' | 'n' | '^' => :north
+      'E' | 'e' | '>' => :east
+      'S' | 's' | 'v' => :south
+      'W' | 'w' | '<' => :west
+      else => fail FigureError.unknown_move
+    },
+  }
+}
+
+// In these methods, `beat` is the number of beats that the band has played so far.
+pub fn Figure.pose_at(self, beat: Size) -> Pose {
+  // The dancer is in the starting pose after each whole figure, and at no other time.
+  claim (result == @poses[0]) == (beat % @beats == 0)
+
+  @poses[beat % @beats]
+}
+
+pub fn Figure.next_move(self, beat: Size) -> Move { @moves[beat % @beats] }
+
+pub fn Figure.next_stride(self, beat: Size) -> Stride {
+  // The dancer never jumps, even from the end of one round to the start of the next.
+  claim result.from == @poses[beat % @beats].tile
+  claim result.to == @poses[(beat + 1) % @beats].tile
+
+  @pose_at(beat).tile.stride(@next_move(beat))
+}
+
+pub fn Figure.beats_left(self, beat: Size) -> Size { @beats - beat % @beats }

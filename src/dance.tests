@@ -1,0 +1,34 @@
+import ./helpers { at, danced, empty_room, uneven_bar }
+
+const wide_floor = ".......\n.......\n.......\n.......\n......."
+
+test "each beat of the bar demands its own step, and the eighth is the first again" {
+  room = empty_room(wide_floor, uneven_bar)
+  expect danced(room, "e").pose == at(2, 0, :east)
+  expect danced(room, "esw").pose == at(1, 1, :east)
+  expect danced(room, "esws").pose == at(1, 1, :south)
+  expect danced(room, "eswss").pose == at(1, 3, :south)
+  expect danced(room, "eswssnee").pose == at(3, 2, :east)
+  expect danced(room, "eswssnee").beat == 8
+}
+
+test "she can't glide sideways or backward, turn about, or sit out a turn" {
+  expect danced(
+    empty_room(wide_floor, uneven_bar),
+    each("s", "w", "esee", "esew"),
+  ) fails :wrong_step
+}
+
+test "walls and pillars stop her, even in the middle of a glide" {
+  expect danced(empty_room(each("..", ".#.", "..#"), uneven_bar), "e") fails :blocked
+}
+
+test "she can't cross the open floor alone" {
+  expect danced(empty_room(each(".~.", "..~"), uneven_bar), "e") fails :unescorted
+}
+
+test "she has to stop on the goal, and not glide past it" {
+  near = empty_room(".*.", uneven_bar)
+  far = empty_room("..*", uneven_bar)
+  expect danced(far, "e").has_arrived(far) and not danced(near, "e").has_arrived(near)
+}

@@ -1,0 +1,55 @@
+// The plan of a ballroom's floor.
+import ./pose { Tile }
+
+// The guest may cross the `open_floor` only on a dancer's arm. She delivers the note on a `goal`.
+pub type Ground = parquet | open_floor | goal | pillar | wall
+
+pub type Floor { pub readonly rows: List<List<Ground>> }
+pub type FloorError = unknown_ground | not_rectangular
+
+// Reads a plan with a character for each tile: . for parquet, ~ for open floor, * for a goal and #
+// for a pillar. The walls are around it.
+pub fn Floor.parse(plan: Str) -> Floor {
+  var rows = List<List<Ground>>()
+  for line in plan.lines() {
+    var row = List<Ground>()
+    for symbol in line.chars { row.push(ground_for(symbol)) }
+    rows.push(row)
+  }
+
+  if rows.is_empty() or rows.any(row => row.size != rows[0].size) {
+    fail FloorError.not_rectangular
+  }
+
+  Floor { rows }
+}
+
+fn ground_for(symbol: Char) -> Ground {
+  match symbol {
+    '.' => :parquet
+    '~' => :open_floor
+    '*' => :goal
+    '#' => :pillar
+    else => fail FloorError.unknown_ground
+  }
+}
+
+pub fn Floor.ground(self, tile: Tile) -> Ground {
+  row = @rows.get(tile.row) else return :wall
+  row.get(tile.column) else :wall
+}
+
+pub fn Floor.is_solid(self, tile: Tile) -> Bool { @ground(tile) is :pillar | :wall }
+
+test "a plan is read by column and row, and has walls all around" {
+  floor = Floor.parse(".~#\n..*")
+  expect floor.ground(Tile { column: 1, row: 0 }) == :open_floor
+  expect floor.ground(Tile { column: 2, row: 1 }) == :goal
+  expect floor.is_solid(Tile { column: each(-1, 2, 3), row: 0 })
+  expect floor.is_solid(Tile { column: 0, row: each(-1, 2) })
+  expect not floor.is_solid(Tile { column: each(0, 1), row: each(0, 1) })
+}
+
+expect Floor.parse("..\n.") fails :not_rectangular
+expect Floor.parse("") fails :not_rectangular
+expect Floor.parse(".x") fails :unknown_ground

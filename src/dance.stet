@@ -28,7 +28,7 @@ pub fn Guest.after(self, room: Room, action: Action) -> Guest {
     is_danced(room.bar[@beat % 7], @pose, toward, result.pose)
   }
 
-  claim if succeeds { not room.floor.is_solid(result.pose.tile) }
+  claim if succeeds { room.is_vacant(result.pose.tile, result.beat) }
 
   match action {
     :go(toward) => @after_own_step(room, toward)
@@ -49,7 +49,7 @@ fn Guest.after_own_step(self, room: Room, toward: Direction) -> Guest {
   if not allows(footwork, @pose.facing, toward) { fail Misstep.wrong_step }
 
   stride = @pose.tile.stride(Move { footwork, toward })
-  if room.hazard(stride) is some(misstep) { fail misstep }
+  if room.hazard(stride, @beat) is some(misstep) { fail misstep }
   if room.floor.ground(stride.through) is :open_floor
       or room.floor.ground(stride.to) is :open_floor {
     fail Misstep.unescorted

@@ -1,4 +1,4 @@
-import ./helpers { at, danced, empty_room, uneven_bar }
+import ./helpers { at, couple, danced, empty_room, uneven_bar }
 
 const wide_floor = ".......\n.......\n.......\n.......\n......."
 
@@ -31,4 +31,16 @@ test "she has to stop on the goal, and not glide past it" {
   near = empty_room(".*.", uneven_bar)
   far = empty_room("..*", uneven_bar)
   expect danced(far, "e").has_arrived(far) and not danced(near, "e").has_arrived(near)
+}
+
+test "she collides with a couple where it's going, and not where it has been" {
+  room = Room { ..empty_room(wide_floor), couples: [couple(at(1, 0, :north), "eswn")] }
+  expect danced(room, "eesw").pose == at(1, 1, :east)
+  expect danced(room, "ese") fails :collided(0)
+}
+
+test "a couple runs into her while she turns" {
+  room = Room { ..empty_room(wide_floor, uneven_bar), couples: [couple(at(4, 0, :north), "eswn")] }
+  expect danced(room, "eee").pose == at(4, 0, :east)
+  expect danced(room, "eees") fails :collided(0)
 }

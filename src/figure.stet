@@ -1,5 +1,5 @@
 // A figure is a round of moves, one to a beat, which a dancer repeats all night.
-import ./pose { Move, Pose, Stride, is_away }
+import ./pose { Move, Pose, Stride, Tile, is_away }
 
 // `poses[i]` is the pose after i beats.
 pub type Figure {
@@ -87,3 +87,7 @@ pub fn Figure.next_stride(self, beat: Size) -> Stride {
 }
 
 pub fn Figure.beats_left(self, beat: Size) -> Size { @beats - beat % @beats }
+
+pub spec fn Figure.is_on(self, tile: Tile, beat: Int) -> Bool {
+  beat >= 0 and @poses[beat % @beats].tile == tile
+}

@@ -1,15 +1,18 @@
 // The rules for one beat of the guest's crossing.
+import ./hand { Hand }
 import ./pose { Direction, Footwork, Move, Pose, is_away }
 import ./room { Misstep, Room }
 
 // `beat` is the number of beats that she has spent.
-pub type Guest { pub readonly pose: Pose, pub readonly beat: Size }
+pub type Guest { pub readonly pose: Pose, pub readonly beat: Size, pub readonly held: Hand? = none }
 
-pub type Action = go(Direction)
+pub type Action = go(Direction) | take_hand
 
 pub fn Guest.new(room: Room) -> Guest { Guest { pose: room.entrance, beat: 0 } }
 
-pub fn Guest.has_arrived(self, room: Room) -> Bool { room.floor.ground(@pose.tile) is :goal }
+pub fn Guest.has_arrived(self, room: Room) -> Bool {
+  @held is none and room.floor.ground(@pose.tile) is :goal
+}
 
 spec fn is_danced(footwork: Footwork, before: Pose, toward: Direction, after: Pose) -> Bool {
   match footwork {
@@ -21,17 +24,60 @@ spec fn is_danced(footwork: Footwork, before: Pose, toward: Direction, after: Po
   }
 }
 
+// If she holds a hand, there's space for her until its figure ends.
+pub spec fn Guest.is_in_good_hands(self, room: Room) -> Bool {
+  held = @held else return true
+  if held.couple >= room.couples.size { return false }
+  beats = room.couples[held.couple].figure.beats
+  every later in @beat..@beat + beats - @beat % beats { held.has_space(room, later + 1) }
+}
+
+pub spec fn Guest.has_space(self, room: Room) -> Bool {
+  room.is_vacant(@pose.tile.column, @pose.tile.row, @beat, none)
+}
+
+pub fn Guest.offered_hand(self, room: Room) -> Hand? {
+  if @held is none { hand.offered(room, @pose.tile, @beat) } else { none }
+}
+
 // Returns the guest one beat later, or fails if she breaks step.
 pub fn Guest.after(self, room: Room, action: Action) -> Guest {
   claim if succeeds { result.beat == @beat + 1 }
-  claim if succeeds and action is :go(toward) {
-    is_danced(room.bar[@beat % 7], @pose, toward, result.pose)
+  claim if succeeds and @held is none and action is :go(toward) {
+    result.held is none and is_danced(room.bar[@beat % 7], @pose, toward, result.pose)
   }
 
-  claim if succeeds { room.is_vacant(result.pose.tile, result.beat) }
+  // She can take a hand exactly when it's offered.
+  claim if @held is none and action is :take_hand { succeeds == (@offered_hand(room) is not none) }
 
+  // Whatever is pressed, it carries her along, and lets go when its figure ends and no sooner.
+  spec carrier = @held else if action is :take_hand { @offered_hand(room) } else { none }
+  claim if carrier is some(held) {
+    succeeds
+      and result.pose == held.pose_at(room, result.beat)
+      and result.held
+        == if result.beat % room.couples[held.couple].figure.beats == 0 { none } else { some(held) }
+  }
+
+  // No beat leaves her in a wall, a pillar or a dancer.
+  claim if succeeds and @is_in_good_hands(room) {
+    result.is_in_good_hands(room) and result.has_space(room)
+  }
+
+  if @held is some(held) { return @carried(room, held) }
   match action {
     :go(toward) => @after_own_step(room, toward)
+    :take_hand => @carried(room, @offered_hand(room) else fail Misstep.no_hand)
+  }
+}
+
+// This looks for no hazards, since the whole figure was clear when the hand was offered.
+fn Guest.carried(self, room: Room, held: Hand) -> Guest {
+  is_last_beat = room.couples[held.couple].figure.beats_left(@beat) == 1
+  Guest {
+    pose: held.pose_at(room, @beat + 1),
+    beat: @beat + 1,
+    held: if is_last_beat { none } else { held },
   }
 }
 

@@ -1,4 +1,4 @@
-import ./helpers { at, couple, danced, empty_room, uneven_bar }
+import ./helpers { at, couple, danced, empty_room, ferry_room, uneven_bar }
 
 const wide_floor = ".......\n.......\n.......\n.......\n......."
 
@@ -43,4 +43,24 @@ test "a couple runs into her while she turns" {
   room = Room { ..empty_room(wide_floor, uneven_bar), couples: [couple(at(4, 0, :north), "eswn")] }
   expect danced(room, "eee").pose == at(4, 0, :east)
   expect danced(room, "eees") fails :collided(0)
+}
+
+test "a hand carries her over the open floor whatever is pressed, until its figure ends" {
+  room = ferry_room()
+  key = each("n", "e", "s", "w", "+")
+  midway = danced(room, "sn+{key}{key}")
+  expect midway.pose == at(4, 1, :east) and midway.held == Hand { couple: 0, side: :west }
+
+  set_down = danced(room, "sn+{key}{key}{key}")
+  expect set_down.pose == at(4, 0, :north) and set_down.held is none and set_down.has_arrived(room)
+}
+
+test "reaching for a hand that isn't offered breaks step" {
+  expect danced(ferry_room(), each("+", "s+")) fails :no_hand
+}
+
+test "she can't deliver the note while she's carried past" {
+  room = Room { ..empty_room(".~*~..\n.~*~.."), couples: ferry_room().couples }
+  passing = danced(room, "sn++")
+  expect passing.pose == at(2, 1, :east) and not passing.has_arrived(room)
 }

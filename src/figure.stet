@@ -69,25 +69,23 @@ fn move_for(symbol: Char) -> Move {
 }
 
 // In these methods, `beat` is the number of beats that the band has played so far.
-pub fn Figure.pose_at(self, beat: Size) -> Pose {
+pub fn Figure.pose_at(self, beat: Int) -> Pose {
   // The dancer is in the starting pose after each whole figure, and at no other time.
-  claim (result == @poses[0]) == (beat % @beats == 0)
+  claim (result == @poses[0]) == (beat.floor_mod(@beats) == 0)
 
-  @poses[beat % @beats]
+  @poses[beat.floor_mod(@beats)]
 }
 
-pub fn Figure.next_move(self, beat: Size) -> Move { @moves[beat % @beats] }
+pub fn Figure.next_move(self, beat: Int) -> Move { @moves[beat.floor_mod(@beats)] }
 
-pub fn Figure.next_stride(self, beat: Size) -> Stride {
+pub fn Figure.next_stride(self, beat: Int) -> Stride {
   // The dancer never jumps, even from the end of one round to the start of the next.
-  claim result.from == @poses[beat % @beats].tile
-  claim result.to == @poses[(beat + 1) % @beats].tile
+  claim result.from == @poses[beat.floor_mod(@beats)].tile
+  claim result.to == @poses[(beat + 1).floor_mod(@beats)].tile
 
   @pose_at(beat).tile.stride(@next_move(beat))
 }
 
-pub fn Figure.beats_left(self, beat: Size) -> Size { @beats - beat % @beats }
+pub fn Figure.beats_left(self, beat: Int) -> Size { @beats - beat.floor_mod(@beats) }
 
-pub spec fn Figure.is_on(self, tile: Tile, beat: Int) -> Bool {
-  beat >= 0 and @poses[beat % @beats].tile == tile
-}
+pub spec fn Figure.tile_at(self, beat: Int) -> Tile { @poses[beat.floor_mod(@beats)].tile }

@@ -39,7 +39,17 @@ pub fn Floor.ground(self, tile: Tile) -> Ground {
   row.get(tile.column) else :wall
 }
 
-pub fn Floor.is_solid(self, tile: Tile) -> Bool { @ground(tile) is :pillar | :wall }
+pub spec fn Floor.has_space_at(self, column: Int, row: Int) -> Bool {
+  0 <= row < @rows.size
+    and 0 <= column < @rows[row].size
+    and @rows[row][column] is :parquet | :open_floor | :goal
+}
+
+pub fn Floor.is_solid(self, tile: Tile) -> Bool {
+  claim result != @has_space_at(tile.column, tile.row)
+
+  @ground(tile) is :pillar | :wall
+}
 
 test "a plan is read by column and row, and has walls all around" {
   floor = Floor.parse(".~#\n..*")

@@ -51,3 +51,7 @@ pub fn Stride.touches(self, tile: Tile) -> Bool { tile == @through or tile == @t
 pub fn Stride.meets(self, other: Stride) -> Bool {
   @touches(other.through) or @touches(other.to) or (@touches(other.from) and other.touches(@from))
 }
+
+pub fn Stride.shifted(self, side: Direction) -> Stride {
+  Stride { from: @from.shifted(side), through: @through.shifted(side), to: @to.shifted(side) }
+}

@@ -5,8 +5,11 @@ import ./pose { Footwork, Pose, Stride, Tile }
 
 pub const beats_per_bar = 7
 
+// Only a gallant lead ever offers the guest a hand.
+pub data Lead { name: Text, is_gallant: Bool }
+
 // The two dancers of a couple share one tile.
-pub data Couple { lead: Text, partner: Text, figure: Figure }
+pub data Couple { lead: Lead, partner: Text, figure: Figure }
 
 pub data Room {
   floor: Floor,
@@ -16,20 +19,33 @@ pub data Room {
 }
 
 // The ways in which the guest can break step. A couple is named by its place in `couples`.
-pub type Misstep = wrong_step | blocked | unescorted | collided(couple: Size)
+pub type Misstep = wrong_step | blocked | unescorted | no_hand | collided(couple: Size)
 
 // In these methods, `beat` is the number of beats that the band has played so far.
-pub fn Room.next_footwork(self, beat: Size) -> Footwork { @bar[beat % beats_per_bar] }
+pub fn Room.next_footwork(self, beat: Int) -> Footwork { @bar[beat.floor_mod(beats_per_bar)] }
 
-// No wall, pillar or dancer is on the tile.
-pub spec fn Room.is_vacant(self, tile: Tile, beat: Int) -> Bool {
-  not @floor.is_solid(tile) and every couple in @couples { not couple.figure.is_on(tile, beat) }
+// No wall, pillar or dancer is on the tile, apart from the couple that is `ignored`.
+pub spec fn Room.is_vacant(self, column: Int, row: Int, beat: Int, ignored: Size?) -> Bool {
+  @floor.has_space_at(column, row) and every index, couple in @couples {
+    ignored == index or not is_at(couple.figure.tile_at(beat), column, row)
+  }
 }
 
-// Returns what would stop the guest if she made this stride on the next beat.
-pub fn Room.hazard(self, stride: Stride, beat: Size) -> Misstep? {
-  claim if result is none { @is_vacant(stride.to, beat + 1) }
+spec fn is_at(tile: Tile, column: Int, row: Int) -> Bool {
+  tile.column == column and tile.row == row
+}
+
+// Returns what would stop the guest if she made this stride on the next beat. The couple that
+// carries her, her `escort`, moves as she does and so is never in her way.
+pub fn Room.hazard(self, stride: Stride, beat: Int, escort: Size? = none) -> Misstep? {
+  claim if result is none {
+    @is_vacant(stride.to.column, stride.to.row, beat + 1, escort)
+  }
 
   if @floor.is_solid(stride.through) or @floor.is_solid(stride.to) { return :blocked }
-  :collided(try @couples.find_where(couple => stride.meets(couple.figure.next_stride(beat))))
+  for index, couple in @couples {
+    if escort != index and stride.meets(couple.figure.next_stride(beat)) { return :collided(index) }
+  }
+
+  none
 }

@@ -1,0 +1,33 @@
+import ./helpers { at, couple, empty_room, ferry_room }
+
+const entrance = Tile { column: 0, row: 0 }
+const from_west = Hand { couple: 0, side: :west }
+
+test "a hand is offered only from the next tile, and not across a corner" {
+  beat = each(0..18)
+  expect offered(ferry_room(), entrance, beat) == if beat % 6 == 2 { some(from_west) } else { none }
+}
+
+test "a lead who isn't gallant offers nothing" {
+  room = Room { ..ferry_room(), couples: [couple(at(5, 0, :north), "WWsEEn", is_gallant: false)] }
+  expect within_reach(room, entrance, 2) == [from_west] and offered(room, entrance, 2) is none
+}
+
+test "no hand is offered if she'd be swung into a wall" {
+  north_of_couple = Tile { column: 1, row: 0 }
+  expect within_reach(ferry_room(), north_of_couple, 3) == [Hand { couple: 0, side: :north }]
+  expect offered(ferry_room(), north_of_couple, 3) is none
+}
+
+test "no hand is offered if she'd meet another couple" {
+  var room = ferry_room()
+  room.couples.push(couple(at(0, 1, :north), ">^", is_gallant: false))
+  expect from_west.first_hazard(room, 2) == :collided(1) and offered(room, entrance, 2) is none
+}
+
+test "the whole figure has to be clear, even the part after she's set down" {
+  couples: List<room.Couple> = [couple(at(5, 1, :north), "WWsEEn")]
+  beside = Tile { column: 5, row: 1 }
+  expect offered(Room { ..empty_room("......\n......\n......"), couples }, beside, 5) is not none
+  expect offered(Room { ..empty_room("..#...\n......\n......"), couples }, beside, 5) is none
+}

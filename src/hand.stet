@@ -69,7 +69,7 @@ pub fn offered(room: Room, tile: Tile, beat: Int) -> Hand? {
   }
 
   for hand in within_reach(room, tile, beat) {
-    if room.couples[hand.couple].lead.is_gallant and hand.first_hazard(room, beat) is none {
+    if room.lead_at(hand.couple, beat).is_gallant and hand.first_hazard(room, beat) is none {
       return hand
     }
   }

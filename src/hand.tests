@@ -1,4 +1,5 @@
 import ./helpers { at, couple, empty_room, ferry_room }
+import ./room { Exchange }
 
 const entrance = Tile { column: 0, row: 0 }
 const from_west = Hand { couple: 0, side: :west }
@@ -30,4 +31,12 @@ test "the whole figure has to be clear, even the part after she's set down" {
   beside = Tile { column: 5, row: 1 }
   expect offered(Room { ..empty_room("......\n......\n......"), couples }, beside, 5) is not none
   expect offered(Room { ..empty_room("..#...\n......\n......"), couples }, beside, 5) is none
+}
+
+test "the hand goes with the gallant lead when he changes partners" {
+  var changing = Room { ..ferry_room(), exchange: Exchange { first: 0, second: 1 } }
+  changing.couples.push(couple(at(5, 2, :north), "<>^", is_gallant: false))
+  expect offered(changing, entrance, 2) == from_west
+  expect offered(changing, entrance, 8) is none
+  expect offered(changing, entrance, 14) == from_west
 }

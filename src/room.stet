@@ -8,14 +8,18 @@ pub const beats_per_bar = 7
 // Only a gallant lead ever offers the guest a hand.
 pub data Lead { name: Text, is_gallant: Bool }
 
-// The two dancers of a couple share one tile.
+// The two dancers of a couple share one tile. `lead` is the one that it begins with.
 pub data Couple { lead: Lead, partner: Text, figure: Figure }
+
+// Two couples that change partners whenever their figures end on the same beat.
+pub data Exchange { first: Size, second: Size }
 
 pub data Room {
   floor: Floor,
   entrance: Pose,
   bar: [Footwork; beats_per_bar],
   couples: List<Couple> = [],
+  exchange: Exchange? = none,
 }
 
 // The ways in which the guest can break step. A couple is named by its place in `couples`.
@@ -23,6 +27,21 @@ pub type Misstep = wrong_step | blocked | unescorted | no_hand | collided(couple
 
 // In these methods, `beat` is the number of beats that the band has played so far.
 pub fn Room.next_footwork(self, beat: Int) -> Footwork { @bar[beat.floor_mod(beats_per_bar)] }
+
+fn common_multiple(a: Int, b: Int) -> Int { a / a.gcd(b) * b }
+
+pub fn Room.beats_between_changes(self, exchange: Exchange) -> Int {
+  common_multiple(@couples[exchange.first].figure.beats, @couples[exchange.second].figure.beats)
+}
+
+pub fn Room.lead_at(self, couple: Size, beat: Int) -> Lead {
+  if @exchange is some(exchange) and beat / @beats_between_changes(exchange) % 2 == 1 {
+    if couple == exchange.first { return @couples[exchange.second].lead }
+    if couple == exchange.second { return @couples[exchange.first].lead }
+  }
+
+  @couples[couple].lead
+}
 
 // No wall, pillar or dancer is on the tile, apart from the couple that is `ignored`.
 pub spec fn Room.is_vacant(self, column: Int, row: Int, beat: Int, ignored: Size?) -> Bool {

@@ -1,4 +1,4 @@
-import ./helpers { at, couple, danced, empty_room, ferry_room, uneven_bar }
+import ./helpers { at, couple, danced, empty_room, ferry_room, uneven_bar, watched_room }
 
 const wide_floor = ".......\n.......\n.......\n.......\n......."
 
@@ -63,4 +63,14 @@ test "she can't deliver the note while she's carried past" {
   room = Room { ..empty_room(".~*~..\n.~*~.."), couples: ferry_room().couples }
   passing = danced(room, "sn++")
   expect passing.pose == at(2, 1, :east) and not passing.has_arrived(room)
+}
+
+test "the chaperone catches her on the beat that she looks her way" {
+  expect danced(watched_room(wide_floor), each("ee", "sn", "seee")) fails :caught
+  expect danced(watched_room(wide_floor), "sene").pose == at(2, 0, :east)
+}
+
+test "she can't glide through the chaperone, or through her gaze" {
+  room = watched_room(wide_floor, uneven_bar)
+  expect danced(Room { ..room, entrance: at(2, each(0, 1), :east) }, "e") fails :caught
 }

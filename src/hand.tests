@@ -1,3 +1,4 @@
+import ./figure { Figure }
 import ./helpers { at, couple, empty_room, ferry_room }
 import ./room { Exchange }
 
@@ -39,4 +40,12 @@ test "the hand goes with the gallant lead when he changes partners" {
   expect offered(changing, entrance, 2) == from_west
   expect offered(changing, entrance, 8) is none
   expect offered(changing, entrance, 14) == from_west
+}
+
+test "no hand is offered if the chaperone would see her on the way" {
+  watched = Room { ..ferry_room(), chaperone: Figure.parse(3, at(2, 2, :south), "^<v") }
+  expect from_west.first_hazard(watched, 2) == :caught and offered(watched, entrance, 2) is none
+
+  unwatched = Room { ..ferry_room(), chaperone: Figure.parse(3, at(2, 2, :south), "<^v") }
+  expect offered(unwatched, entrance, 2) == from_west
 }

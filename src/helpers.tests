@@ -31,6 +31,12 @@ pub fn ferry_room() -> Room {
   Room { ..empty_room(".~~~*.\n.~~~..\n.~~~.."), couples: [couple(at(5, 0, :north), "WWsEEn")] }
 }
 
+// The chaperone turns in place three tiles east of the entrance, and looks at it on the second
+// beat of every three.
+pub fn watched_room(plan: Str, bar: [Footwork; 7] = only_steps) -> Room {
+  Room { ..empty_room(plan, bar), chaperone: Figure.parse(3, at(3, 0, :north), "v<^") }
+}
+
 // The letters are n, e, s and w for the directions, and + to take a hand.
 pub fn actions(letters: Str) -> List<Action> {
   letters.chars.map(letter => match letter {

@@ -14,16 +14,20 @@ pub data Couple { lead: Lead, partner: Text, figure: Figure }
 // Two couples that change partners whenever their figures end on the same beat.
 pub data Exchange { first: Size, second: Size }
 
+// She dances alone, and in three.
+pub type Chaperone = Figure where it.beats == 3
+
 pub data Room {
   floor: Floor,
   entrance: Pose,
   bar: [Footwork; beats_per_bar],
   couples: List<Couple> = [],
   exchange: Exchange? = none,
+  chaperone: Chaperone? = none,
 }
 
 // The ways in which the guest can break step. A couple is named by its place in `couples`.
-pub type Misstep = wrong_step | blocked | unescorted | no_hand | collided(couple: Size)
+pub type Misstep = wrong_step | blocked | unescorted | no_hand | collided(couple: Size) | caught
 
 // In these methods, `beat` is the number of beats that the band has played so far.
 pub fn Room.next_footwork(self, beat: Int) -> Footwork { @bar[beat.floor_mod(beats_per_bar)] }
@@ -45,9 +49,11 @@ pub fn Room.lead_at(self, couple: Size, beat: Int) -> Lead {
 
 // No wall, pillar or dancer is on the tile, apart from the couple that is `ignored`.
 pub spec fn Room.is_vacant(self, column: Int, row: Int, beat: Int, ignored: Size?) -> Bool {
-  @floor.has_space_at(column, row) and every index, couple in @couples {
-    ignored == index or not is_at(couple.figure.tile_at(beat), column, row)
-  }
+  @floor.has_space_at(column, row)
+    and not (@chaperone is some(chaperone) and is_at(chaperone.tile_at(beat), column, row))
+    and every index, couple in @couples {
+      ignored == index or not is_at(couple.figure.tile_at(beat), column, row)
+    }
 }
 
 spec fn is_at(tile: Tile, column: Int, row: Int) -> Bool {
@@ -66,5 +72,21 @@ pub fn Room.hazard(self, stride: Stride, beat: Int, escort: Size? = none) -> Mis
     if escort != index and stride.meets(couple.figure.next_stride(beat)) { return :collided(index) }
   }
 
-  none
+  chaperone = try @chaperone
+  is_seen = @gaze_at(beat + 1).any(tile => stride.touches(tile))
+  if is_seen or stride.meets(chaperone.next_stride(beat)) { :caught } else { none }
+}
+
+// The chaperone looks straight ahead, as far as the first wall, pillar or couple.
+pub fn Room.gaze_at(self, beat: Int) -> List<Tile> {
+  chaperone = @chaperone else return []
+  hers = chaperone.pose_at(beat)
+  var gaze = List<Tile>(), tile = hers.tile.shifted(hers.facing)
+  while not @floor.is_solid(tile)
+      and @couples.all(couple => couple.figure.pose_at(beat).tile != tile) {
+    gaze.push(tile)
+    tile = tile.shifted(hers.facing)
+  }
+
+  gaze
 }

@@ -1,4 +1,4 @@
-import ./helpers { at, couple, empty_room }
+import ./helpers { at, couple, empty_room, watched_room }
 
 const wide_floor = ".......\n.......\n.......\n......."
 
@@ -25,4 +25,20 @@ fn leads(room: Room, beat: Int) -> Text {
 test "two couples change partners only when their figures end together" {
   expect leads(changing_room(), each(0, 4, 6, 11, 24, 35)) == "ABC"
   expect leads(changing_room(), each(12, 16, 18, 23, 36)) == "CBA"
+}
+
+fn columns_seen(room: Room, beat: Int) -> List<Int> { room.gaze_at(beat).map(tile => tile.column) }
+
+test "the chaperone's gaze comes around every three beats" {
+  bar = each(0, 3, 300)
+  expect columns_seen(watched_room(wide_floor), bar) == []
+  expect columns_seen(watched_room(wide_floor), bar + 1) == [3, 3, 3]
+  expect columns_seen(watched_room(wide_floor), bar + 2) == [2, 1, 0]
+}
+
+test "she can't see past a pillar or a couple" {
+  expect columns_seen(watched_room(".#.."), 2) == [2]
+
+  screened = Room { ..watched_room(wide_floor), couples: [couple(at(0, 1, :south), "enws")] }
+  expect columns_seen(screened, 2) == [2]
 }

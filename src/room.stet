@@ -47,6 +47,18 @@ pub fn Room.lead_at(self, couple: Size, beat: Int) -> Lead {
   @couples[couple].lead
 }
 
+// Returns the number of beats after which the band and all of the dancers are as they began.
+pub fn Room.period(self) -> Int {
+  var period: Int = beats_per_bar
+  for couple in @couples { period = common_multiple(period, couple.figure.beats) }
+  if @chaperone is some(chaperone) { period = common_multiple(period, chaperone.beats) }
+  if @exchange is some(exchange) {
+    period = common_multiple(period, 2 * @beats_between_changes(exchange))
+  }
+
+  period
+}
+
 // No wall, pillar or dancer is on the tile, apart from the couple that is `ignored`.
 pub spec fn Room.is_vacant(self, column: Int, row: Int, beat: Int, ignored: Size?) -> Bool {
   @floor.has_space_at(column, row)

@@ -1,0 +1,69 @@
+// Finds a way across a room, and checks each room for one before it's offered.
+import ./dance { Action, Guest }
+import ./hand { Hand }
+import ./pose { Pose }
+import ./room { Room }
+
+// A room with a route across it. The game can be played in nothing else.
+pub type Ballroom { pub readonly room: Room, pub readonly route: List<Action> }
+  claim crosses(@room, @route)
+
+pub type NoRoute {}
+
+pub fn Ballroom.new(take room: Room) -> Ballroom {
+  route = shortest(room, Guest.new(room)) else fail NoRoute {}
+  if not crosses(room, route) { panic("the search found a route that can't be danced") }
+  Ballroom { room, route }
+}
+
+// Dances the route from the entrance, by the same rules as the player, whose crossing is over as
+// soon as she arrives.
+pub fn crosses(room: Room, route: [Action]) -> Bool {
+  var guest = Guest.new(room)
+  for action in route {
+    if guest.has_arrived(room) { return false }
+    guest = guest.after(room, action) catch _ { return false }
+  }
+
+  guest.has_arrived(room)
+}
+
+const all_actions: [Action; 5] = [:take_hand, :go(:north), :go(:east), :go(:south), :go(:west)]
+
+// `came_by` is the place of the visit before this one, and the action that led from it.
+type Visit { guest: Guest, came_by: (Size, Action)? }
+
+// Searches breadth first. The whole room repeats after its period, so a guest who is back in the
+// same pose a period later has gained nothing. That's what ends the search if there's no route.
+pub fn shortest(room: Room, start: Guest) -> List<Action>? {
+  period = room.period()
+  var visits: List<Visit> = [Visit { guest: start, came_by: none }]
+  var seen = Set<(Int, Pose, Hand?)>()
+  var next: Size = 0
+  while next < visits.size {
+    guest = visits[next].guest
+    if guest.has_arrived(room) { return route_to(visits, next) }
+
+    for action in all_actions {
+      moved = guest.after(room, action) catch _ { continue }
+      if seen.add((moved.beat % period, moved.pose, moved.held)) {
+        visits.push(Visit { guest: moved, came_by: (next, action) })
+      }
+    }
+
+    next += 1
+  }
+
+  none
+}
+
+fn route_to(visits: [Visit], last: Size) -> List<Action> {
+  var route = List<Action>(), at = last
+  while visits[at].came_by is some((previous, action)) {
+    route.push(action)
+    at = previous
+  }
+
+  route.reverse()
+  route
+}

@@ -5,6 +5,8 @@ import ./pose { Footwork, Pose, Stride, Tile }
 
 pub const beats_per_bar = 7
 
+pub type Bar = [Footwork; beats_per_bar]
+
 // Only a gallant lead ever offers the guest a hand.
 pub data Lead { name: Text, is_gallant: Bool }
 
@@ -20,7 +22,7 @@ pub type Chaperone = Figure where it.beats == 3
 pub data Room {
   floor: Floor,
   entrance: Pose,
-  bar: [Footwork; beats_per_bar],
+  bar: Bar,
   couples: List<Couple> = [],
   exchange: Exchange? = none,
   chaperone: Chaperone? = none,

@@ -71,6 +71,11 @@ pub fn Guest.after(self, room: Room, action: Action) -> Guest {
   }
 }
 
+pub fn Guest.can(self, room: Room, action: Action) -> Bool {
+  _ = @after(room, action) catch _ { return false }
+  true
+}
+
 // This looks for no hazards, since the whole figure was clear when the hand was offered.
 fn Guest.carried(self, room: Room, held: Hand) -> Guest {
   is_last_beat = room.couples[held.couple].figure.beats_left(@beat) == 1

@@ -1,0 +1,164 @@
+// Draws the floor and everyone on it. Every mark has its own character, so it reads without color.
+import extra/tui { Color, Frame, Style }
+import ./crossing { Crossing }
+import ./dance { Guest, allows }
+import ./figure { Figure }
+import ./floor { Floor, Ground }
+import ./pose { Direction, Footwork, Move, Tile }
+import ./room { Room }
+
+// A tile of this many cells looks square.
+const tile_columns = 4
+const tile_rows = 2
+
+const ink: Color = :numbered(16)
+const ivory: Color = :numbered(231)
+const gaze_background: Color = :numbered(88)
+const couple_colors: [Color; 3] = [:numbered(117), :numbered(183), :numbered(215)]
+pub const gold: Color = :numbered(220)
+pub const safe_color: Color = :numbered(120)
+pub const danger_color: Color = :numbered(210)
+
+// `shades` are the backgrounds of the light and the dark tiles.
+data Look { top: Text, bottom: Text, color: u8, shades: [u8; 2] }
+
+fn look_of(ground: Ground) -> Look {
+  match ground {
+    :parquet => Look { top: "    ", bottom: "   .", color: 239, shades: [237, 235] }
+    :open_floor => Look { top: "~   ", bottom: "   ~", color: 26, shades: [18, 17] }
+    :goal => Look { top: " ♥♥ ", bottom: "    ", color: 225, shades: [162, 162] }
+    :pillar | :wall => Look { top: "▟██▙", bottom: "▜██▛", color: 247, shades: [237, 235] }
+  }
+}
+
+table arrow_for(footwork: Footwork, toward: Direction) -> Str {
+  :glide | :north => "⇑"
+  :glide | :east  => "⇒"
+  :glide | :south => "⇓"
+  :glide | :west  => "⇐"
+  :step  | :north => "↑"
+  :step  | :east  => "→"
+  :step  | :south => "↓"
+  :step  | :west  => "←"
+  :turn  | :north => "▲"
+  :turn  | :east  => "►"
+  :turn  | :south => "▼"
+  :turn  | :west  => "◄"
+}
+
+pub fn arrow(move: Move) -> Text { arrow_for(move.footwork, move.toward) }
+
+pub fn couple_color(couple: Size) -> Color { couple_colors[couple % couple_colors.size] }
+
+// Returns the columns and rows of cells that the floor takes.
+pub fn size(floor: Floor) -> (Size, Size) {
+  (floor.rows[0].size * tile_columns, floor.rows.size * tile_rows)
+}
+
+// `watched` is what the chaperone will see on the next beat, since that's the one being chosen.
+type Board { frame: Frame, floor: Floor, watched: List<Tile> }
+
+pub fn picture(crossing: Crossing) -> Frame {
+  room = crossing.room
+  guest = crossing.guest
+  var board = Board {
+    frame: Frame.new(size(room.floor)),
+    floor: room.floor,
+    watched: room.gaze_at(guest.beat + 1),
+  }
+
+  board.draw_ground()
+  for index, couple in room.couples { board.draw_track(couple.figure, couple_color(index)) }
+  board.draw_dancers(room, guest.beat)
+  if crossing.is_dancing() {
+    board.draw_ride(room, guest)
+    if guest.held is none { board.draw_choices(room, guest) }
+  }
+
+  dress = if crossing.misstep is not none {
+    danger_color
+  } else if guest.held is not none {
+    gold
+  } else {
+    ivory
+  }
+
+  board.fill(guest.pose.tile, " @{arrow_for(:turn, guest.pose.facing)} ", ` /\ `, dress)
+  board.frame
+}
+
+fn Board.put(edit self, tile: Tile, cell: (Int, Int), text: Str, style: Style) {
+  @frame.put(tile.column * tile_columns + cell.0, tile.row * tile_rows + cell.1, text, style)
+}
+
+// Writes on a tile, and keeps the ground's background.
+fn Board.mark(edit self, tile: Tile, cell: (Int, Int), text: Str, color: Color) {
+  shade = look_of(@floor.ground(tile)).shades[(tile.column + tile.row) % 2]
+  background = if @watched.has(tile) { gaze_background } else { Color.numbered(shade) }
+  @put(tile, cell, text, Style { color, background })
+}
+
+fn Board.fill(edit self, tile: Tile, top: Str, bottom: Str, background: Color) {
+  style = Style { color: ink, background, bold: true }
+  @put(tile, (0, 0), top, style)
+  @put(tile, (0, 1), bottom, style)
+}
+
+fn Board.draw_ground(edit self) {
+  for row, grounds in copy @floor.rows {
+    for column, ground in grounds {
+      tile = Tile { column, row }
+      look = look_of(ground)
+      @mark(tile, (0, 0), look.top, :numbered(look.color))
+      @mark(tile, (0, 1), look.bottom, :numbered(look.color))
+      if @watched.has(tile) { @mark(tile, (3, 0), "!", danger_color) }
+    }
+  }
+}
+
+fn Board.draw_track(edit self, figure: Figure, color: Color) {
+  for pose in figure.poses { @mark(pose.tile, (1, 0), "•", color) }
+  @mark(figure.poses[0].tile, (1, 0), "◇", color)
+}
+
+fn Board.draw_dancers(edit self, room: Room, beat: Int) {
+  for index, couple in room.couples {
+    lead = room.lead_at(index, beat)
+    hand = if lead.is_gallant { "+" } else { " " }
+    initials = "{hand}{lead.name.first_bytes(1)}{couple.partner.first_bytes(1)} "
+    @draw_dancer(couple.figure, beat, initials, couple_color(index))
+  }
+
+  if room.chaperone is some(chaperone) { @draw_dancer(chaperone, beat, " òó ", danger_color) }
+}
+
+fn Board.draw_dancer(edit self, figure: Figure, beat: Int, face: Str, color: Color) {
+  @fill(figure.pose_at(beat).tile, face, "  {arrow(figure.next_move(beat))} ", color)
+}
+
+// Shows where the hand that she holds or is offered will set her down.
+fn Board.draw_ride(edit self, room: Room, guest: Guest) {
+  hand = guest.held else guest.offered_hand(room) else return
+  last_beat = guest.beat + room.couples[hand.couple].figure.beats_left(guest.beat)
+  @put(hand.pose_at(room, last_beat).tile, (0, 1), "◎", Style { color: ink, background: gold })
+}
+
+// Marks each move that the beat allows, where it lands or, for a turn, where she would face.
+fn Board.draw_choices(edit self, room: Room, guest: Guest) {
+  footwork = room.next_footwork(guest.beat)
+  for toward in Direction.all {
+    tile = guest.pose.tile.shifted(toward, max(footwork.length, 1))
+    if not allows(footwork, guest.pose.facing, toward) or @floor.ground(tile) is :wall { continue }
+
+    if guest.can(room, :go(toward)) {
+      @mark(
+        tile,
+        (1, 1),
+        if footwork is :turn { arrow_for(:turn, toward) } else { "o" },
+        safe_color,
+      )
+    } else {
+      @mark(tile, (1, 1), "×", danger_color)
+    }
+  }
+}

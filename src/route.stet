@@ -8,7 +8,7 @@ import ./room { Room }
 pub type Ballroom { pub readonly room: Room, pub readonly route: List<Action> }
   claim crosses(@room, @route)
 
-pub type NoRoute {}
+pub data NoRoute {}
 
 pub fn Ballroom.new(take room: Room) -> Ballroom {
   route = shortest(room, Guest.new(room)) else fail NoRoute {}

@@ -4,6 +4,7 @@ import extra/tui { Key, Run, Style }
 import ./app { App }
 import ./board { danger_color, gold, safe_color }
 import ./crossing { Crossing }
+import ./dance_card
 import ./pose { Direction }
 import ./room { beats_per_bar }
 import ./words
@@ -46,7 +47,10 @@ fn ballroom_screen(app: App) {
   })
 
   bar_line(app.crossing)
-  ui.row(gap: 1, () => { floor_panel(app.crossing) })
+  ui.row(gap: 1, () => {
+    floor_panel(app.crossing)
+    dance_card.show(app.crossing.room, app.crossing.guest.beat)
+  })
 
   status(app)
   ui.spacer()

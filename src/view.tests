@@ -50,3 +50,13 @@ test "Space takes an offered hand" {
   expect screen_after("dwsssd", 3).contains("Gustav offers his hand")
   expect screen_after("dwsssd ", 3).contains("Gustav carries you for 3 more beats")
 }
+
+test "the dance card spells out each figure, and counts down to the change of partners" {
+  before = screen_after("dswswda", 5)
+  expect before.contains("Emil & Klara, in 8") and before.contains("+Ivo & Rosa, in 4")
+  expect before.contains("↑ ⇐ ⇐ ← ↓ ⇒ ⇒ →") and before.contains("New partners in 1 beat")
+
+  after = screen_after("dswswdad", 5)
+  expect after.contains("+Ivo & Klara, in 8") and after.contains("Emil & Rosa, in 4")
+  expect after.contains("New partners in 8 beats")
+}

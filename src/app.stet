@@ -8,6 +8,9 @@ pub type App {
   pub readonly current: Size = 0,
   pub readonly crossing: Crossing,
   pub readonly hint: Hint? = none,
+  pub readonly is_at_programme: Bool = true,
+  // The player's shortest crossing of each room this evening, by its place in `errands`.
+  pub readonly best_beats: Map<Size, Int> = Map(),
 }
 
 pub fn App.new(take errands: List<Errand>) -> App {
@@ -20,6 +23,7 @@ pub fn App.errand(self) -> read Errand { @errands[@current] }
 pub fn App.is_in_last_room(self) -> Bool { @current + 1 == @errands.size }
 
 pub fn App.begin(edit self, errand: Size) {
+  @is_at_programme = false
   @current = errand
   @crossing = Crossing.new(@errands[errand].ballroom)
   @hint = none
@@ -28,6 +32,10 @@ pub fn App.begin(edit self, errand: Size) {
 pub fn App.play(edit self, action: Action) {
   @crossing.play(action)
   @hint = none
+  if @crossing.is_delivered() {
+    edit best = @best_beats.get_or_insert(@current, @crossing.guest.beat)
+    best = min(best, @crossing.guest.beat)
+  }
 }
 
 pub fn App.take_back(edit self) {
@@ -38,5 +46,9 @@ pub fn App.take_back(edit self) {
 pub fn App.ask_for_hint(edit self) { @hint = @crossing.hint() }
 
 pub fn App.go_on(edit self) {
-  if not @is_in_last_room() { @begin(@current + 1) }
+  if @is_in_last_room() { @open_programme() } else { @begin(@current + 1) }
 }
+
+pub fn App.open_programme(edit self) { @is_at_programme = true }
+
+pub fn App.close_programme(edit self) { @is_at_programme = false }

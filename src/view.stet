@@ -12,6 +12,15 @@ import ./words
 const heading = Style { color: gold, bold: true }
 const muted = Style { dim: true }
 
+const introduction = """
+  The band plays seven beats to the bar. Carry a note across the floor
+  without breaking step. Each arrow key spends one beat, which demands
+
+    a glide   two tiles, the way that you face,
+    a step    one tile in any direction, without turning, or
+    a turn    a quarter to either side, in place.
+  """
+
 const direction_keys: [(Key, Char, Direction); 4] = [
   (:up, 'w', :north),
   (:left, 'a', :west),
@@ -20,10 +29,46 @@ const direction_keys: [(Key, Char, Direction); 4] = [
 ]
 
 pub fn show(edit app: App) {
-  ballroom_screen(app)
-  ballroom_keys(edit app)
+  if app.is_at_programme {
+    programme_screen(app)
+    programme_keys(edit app)
+  } else {
+    ballroom_screen(app)
+    ballroom_keys(edit app)
+  }
+
   if ui.is_pressed(:char('q'), help: "quit") { ui.quit() }
   ui.key_help()
+}
+
+fn programme_keys(edit app: App) {
+  if ui.is_pressed(:enter, help: "to the floor")
+      or ui.is_pressed(:escape)
+      or ui.is_pressed(:char('p')) {
+    app.close_programme()
+  }
+
+  for index in 0..app.errands.size {
+    if ui.is_pressed(:char(Char(u8('1') + u8(index)))) { app.begin(index) }
+  }
+}
+
+fn programme_screen(app: App) {
+  ui.column(width: :at_most(80), height: :fill, gap: 1, padding: (4, 1), () => {
+    ui.label("♪  W A L T Z   I N   S E V E N  ♪", style: heading)
+    ui.text(introduction)
+    ui.column(() => {
+      for index, errand in app.errands {
+        record = app.best_beats.get(index)
+            .map(best => "♥ in {best}, {errand.ballroom.route.size} at best")
+          else ""
+        style = if index == app.current { heading } else { Style {} }
+        ui.label("  {index + 1}  {errand.title.pad_end(24)}{record}", style: style)
+      }
+    })
+
+    ui.label("Press Enter to dance, or a number to begin that room.", style: muted)
+  })
 }
 
 fn ballroom_keys(edit app: App) {
@@ -35,6 +80,7 @@ fn ballroom_keys(edit app: App) {
   if ui.is_pressed(:char('u'), help: "undo") or ui.is_pressed(:backspace) { app.take_back() }
   if ui.is_pressed(:char('r'), help: "restart") { app.begin(app.current) }
   if ui.is_pressed(:char('h'), help: "hint") { app.ask_for_hint() }
+  if ui.is_pressed(:char('p'), help: "programme") or ui.is_pressed(:escape) { app.open_programme() }
   if app.crossing.is_delivered() and ui.is_pressed(:enter) { app.go_on() }
 }
 

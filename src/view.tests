@@ -60,3 +60,17 @@ test "the dance card spells out each figure, and counts down to the change of pa
   expect after.contains("+Ivo & Klara, in 8") and after.contains("Emil & Rosa, in 4")
   expect after.contains("New partners in 8 beats")
 }
+
+test "the programme begins any room, and keeps the crossing that was interrupted" {
+  expect screen_after("p7").contains("7. The Grand Ballroom")
+  expect screen_after(each("p", "p8", "p0")).contains("W A L T Z")
+  expect screen_after("dwpdd\r") == screen_after("dw")
+}
+
+test "the programme shows the best crossing of each room" {
+  slower = "dddssdddwwssaddww"
+  expect not screen_after("p").contains("♥")
+  expect screen_after("{slower}p").contains("♥ in {slower.size}, 13 at best")
+  expect screen_after(each("{slower}r{anteroom_route}p", "{anteroom_route}r{slower}p"))
+    .contains("♥ in 13,")
+}

@@ -27,7 +27,7 @@ fn main() {
   terminal = Exec.stream(child, :input) else panic("it has no terminal")
   var screen = tui.Pane.new(80, 24, 0)
   wait_for(terminal, edit screen, "The Anteroom")
-  terminal.add("dwswwdddddssd".bytes)
+  terminal.add("\rdwswwdddddssd".bytes)
   wait_for(terminal, edit screen, "Delivered in 13 beats")
   terminal.add("q".bytes)
 

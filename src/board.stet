@@ -139,8 +139,7 @@ fn Board.draw_dancer(edit self, figure: Figure, beat: Int, face: Str, color: Col
 // Shows where the hand that she holds or is offered will set her down.
 fn Board.draw_ride(edit self, room: Room, guest: Guest) {
   hand = guest.held else guest.offered_hand(room) else return
-  last_beat = guest.beat + room.couples[hand.couple].figure.beats_left(guest.beat)
-  @put(hand.pose_at(room, last_beat).tile, (0, 1), "◎", Style { color: ink, background: gold })
+  @put(hand.last_tile(room), (0, 1), "◎", Style { color: ink, background: gold })
 }
 
 // Marks each move that the beat allows, where it lands or, for a turn, where she would face.

@@ -24,7 +24,9 @@ pub fn show(room: Room, beat: Int) {
 
     if room.exchange is some(exchange) {
       interval = room.beats_between_changes(exchange)
-      ui.label("New partners in {words.beats(interval - beat % interval)}")
+      first = room.couples[exchange.first].partner
+      second = room.couples[exchange.second].partner
+      ui.text("{first} and {second} change partners in {words.beats(interval - beat % interval)}")
     }
 
     if not room.couples.is_empty() { ui.label("") }

@@ -10,7 +10,10 @@ pub fn Hand.pose_at(self, room: Room, beat: Int) -> Pose {
   Pose { tile: theirs.tile.shifted(@side), facing: theirs.facing }
 }
 
-pub fn Hand.next_stride(self, room: Room, beat: Int) -> Stride {
+// Returns where she's set down, which is beside the figure's starting pose.
+pub fn Hand.last_tile(self, room: Room) -> Tile { @pose_at(room, 0).tile }
+
+fn Hand.next_stride(self, room: Room, beat: Int) -> Stride {
   room.couples[@couple].figure.next_stride(beat).shifted(@side)
 }
 

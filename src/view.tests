@@ -1,6 +1,10 @@
 // A Session runs the view with no terminal.
-import ./programme
+import ./floor { Floor }
+import ./helpers { ferry_room }
+import ./programme { Errand }
+import ./route { Ballroom }
 
+const errands = programme.errands()
 const anteroom_route = "dwswwdddddssd"
 
 fn render(edit session: ui.Session, edit app: App) -> Text {
@@ -9,7 +13,7 @@ fn render(edit session: ui.Session, edit app: App) -> Text {
 
 // Returns the text on the screen after these keys are typed in the room of that number.
 fn screen_after(keys: Str, number: Size = 1) -> Text {
-  var app = App.new(programme.errands()), session = ui.Session.new((80, 24))
+  var app = App.new(errands), session = ui.Session.new((80, 24))
   app.begin(number - 1)
   session.send_keys(keys)
   render(edit session, edit app)
@@ -54,11 +58,11 @@ test "Space takes an offered hand" {
 test "the dance card spells out each figure, and counts down to the change of partners" {
   before = screen_after("dswswda", 5)
   expect before.contains("Emil & Klara, in 8") and before.contains("+Ivo & Rosa, in 4")
-  expect before.contains("↑ ⇐ ⇐ ← ↓ ⇒ ⇒ →") and before.contains("New partners in 1 beat")
+  expect before.contains("↑ ⇐ ⇐ ← ↓ ⇒ ⇒ →") and before.contains("partners in 1 beat")
 
   after = screen_after("dswswdad", 5)
   expect after.contains("+Ivo & Klara, in 8") and after.contains("Emil & Rosa, in 4")
-  expect after.contains("New partners in 8 beats")
+  expect after.contains("partners in 8 beats")
 }
 
 test "the programme begins any room, and keeps the crossing that was interrupted" {
@@ -73,4 +77,58 @@ test "the programme shows the best crossing of each room" {
   expect screen_after("{slower}p").contains("♥ in {slower.size}, 13 at best")
   expect screen_after(each("{slower}r{anteroom_route}p", "{anteroom_route}r{slower}p"))
     .contains("♥ in 13,")
+}
+
+test "a hand that would only bring her back says so" {
+  expect screen_after("dwsssd    ", 3).contains("to set you down here again")
+}
+
+test "a lead who withholds his hand says why" {
+  var blocked = ferry_room()
+  blocked.floor = Floor.parse(".~~~..\n.~#~..\n*~~~..")
+  errand = Errand { title: "", advice: "", note: "", ballroom: Ballroom.new(blocked) }
+  var app = App.new([errand]), session = ui.Session.new((80, 24))
+  session.send_keys("\rsw")
+  expect render(edit session, edit app)
+    .contains("Anton offers no hand: in the figure ahead, a wall or a pillar is in the way.")
+}
+
+test "the whole evening can be played by the hints on the screen, and always fits 80 by 24" {
+  keys = [("↑", "w"), ("←", "a"), ("↓", "s"), ("→", "d"), ("Space", " ")]
+  var app = App.new(errands), session = ui.Session.new((80, 24))
+  for errand in errands {
+    session.send_keys("\r")
+    for _ in errand.ballroom.route {
+      session.send_keys("h")
+      hinted = render(edit session, edit app)
+      (_, key) =
+        keys.first_where(((name, _)) => hinted.contains("Hint: press {name}")) else panic("no hint")
+      session.send_keys(key)
+      expect not render(edit session, edit app).contains("…")
+    }
+
+    expect render(edit session, edit app).contains(errand.note)
+  }
+
+  session.send_keys("\r")
+  expect render(edit session, edit app).count("♥ in") == 7
+}
+
+test "any keys can be pressed on a screen of any size" (
+  room: u8,
+  choices: List<u8>,
+  columns: u8,
+  rows: u8,
+) {
+  var app = App.new(errands), session = ui.Session.new((Int(columns), Int(rows)))
+  app.begin(room % errands.size)
+  _ = render(edit session, edit app)
+  for choice in choices.first_items(60) {
+    events = session.active_events()
+    before = app.crossing.guest.beat
+    session.send_event(events[choice % events.size])
+    _ = render(edit session, edit app)
+    if session.has_quit() { return }
+    expect app.crossing.guest.beat <= before + 1
+  }
 }

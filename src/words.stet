@@ -18,12 +18,16 @@ pub fn prompt(crossing: Crossing) -> Text {
     return "{lead.name} carries you for {left.with_noun("more beat", "more beats")}. Press Space."
   }
 
-  can_move = Direction.all.any(toward => guest.can(room, :go(toward)))
-  if not can_move and guest.offered_hand(room) is none {
-    return "There's no safe {room.next_footwork(guest.beat).name} from here. Press u to take a beat back.{about_hands(room, guest)}"
+  footwork = room.next_footwork(guest.beat)
+  own_step: Text = if Direction.all.any(toward => guest.can(room, :go(toward))) {
+    demand(footwork)
+  } else if guest.can(room, :take_hand) {
+    "There's no safe {footwork.name} from here."
+  } else {
+    "There's no safe {footwork.name} from here. Press u to take a beat back."
   }
 
-  "{demand(room.next_footwork(guest.beat))}{about_hands(room, guest)}"
+  "{own_step}\n{about_hands(room, guest)}"
 }
 
 table demand(footwork: Footwork) -> Str {
@@ -48,13 +52,15 @@ fn excuse(room: Room, guest: Guest, misstep: Misstep) -> Text {
 // Says who offers a hand, or why a gallant lead beside her doesn't.
 fn about_hands(room: Room, guest: Guest) -> Text {
   if guest.offered_hand(room) is some(offer) {
-    return "\n{room.lead_at(offer.couple, guest.beat).name} offers his hand, to set you down at ◎. Space takes it."
+    name = room.lead_at(offer.couple, guest.beat).name
+    place = if offer.last_tile(room) == guest.pose.tile { "here again" } else { "at ◎" }
+    return "{name} offers his hand, to set you down {place}. Space takes it."
   }
 
   for near in within_reach(room, guest.pose.tile, guest.beat) {
     lead = room.lead_at(near.couple, guest.beat)
     if lead.is_gallant and near.first_hazard(room, guest.beat) is some(hazard) {
-      return "\n{lead.name} offers no hand: in the figure ahead, {excuse(room, guest, hazard)}."
+      return "{lead.name} offers no hand: in the figure ahead, {excuse(room, guest, hazard)}."
     }
   }
 

@@ -1,11 +1,13 @@
 // When a dancer offers a hand, and where it carries the guest.
-import ./pose { Direction, Pose, Stride, Tile }
+import ./pose { Direction, Pose, Stride, Tile, is_away }
 import ./room { Misstep, Room }
 
 // She keeps to one side of the couple, such as its north, and makes every move that it makes.
 pub data Hand { couple: Size, side: Direction }
 
 pub fn Hand.pose_at(self, room: Room, beat: Int) -> Pose {
+  claim is_away(room.couples[@couple].figure.tile_at(beat), @side, 1, result.tile)
+
   theirs = room.couples[@couple].figure.pose_at(beat)
   Pose { tile: theirs.tile.shifted(@side), facing: theirs.facing }
 }

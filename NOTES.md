@@ -11,3 +11,16 @@
 4. Each figure is back in its starting pose after exactly its stated number of beats, and no sooner.
 5. Each dance key spends one beat, and on my own I only ever make the step that the beat demands.
 6. I never stand in a wall, a pillar or another dancer.
+
+## Other rules
+- A dance key that the beat doesn't allow breaks step, and so does Space when no hand is offered. The dance then stops as it was before that key, until it's taken back or the room is restarted.
+- Keys that aren't dance keys spend no beat. Hints and taking back are free.
+- She can't sit out a beat, but she can take a hand on any kind of beat.
+- Two dancers collide if they need the same tile in a beat, counting the middle of a glide, or pass through each other. She may follow onto a tile that's being left.
+- While she's carried, she stays on the same side of the couple (its north, say) and faces as it does. Any dance key spends one beat, and the bar keeps counting.
+- A figure is clear if she'd meet no wall, pillar, other dancer or gaze. That doesn't promise a way on from where she's set down.
+- If she's set down on the open floor, her next beat has to take her off it or take a hand.
+- If two leads could offer a hand, the one who is listed first does.
+- The chaperone sees straight ahead from where each beat leaves her, as far as a wall, a pillar or a couple. Gliding through that line counts as being seen.
+- Gliding over the goal, or being carried past it, delivers nothing.
+- Every room is open from the start. Nothing is saved, so best crossings last until the program ends.

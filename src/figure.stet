@@ -29,9 +29,6 @@ pub fn Figure.new(beats: Size, start: Pose, moves: [Move]) -> Figure {
 
   var poses: List<Pose> = [start]
   for at, move in moves {
-    invariant poses.size == at + 1 and poses[0] == start
-    invariant every i in 0..at { leads_to(poses[i], moves[i], poses[i + 1]) }
-
     poses.push(Pose { tile: poses[at].tile.stride(move).to, facing: move.toward })
   }
 

@@ -37,6 +37,10 @@ pub fn Hand.first_hazard(self, room: Room, beat: Int) -> Misstep? {
     @next_hazard(room, later) is none
   }
 
+  claim if result is none {
+    every later in beat..beat + room.couples[@couple].figure.beats { @has_space(room, later + 1) }
+  }
+
   for later in beat..beat + room.couples[@couple].figure.beats {
     if @next_hazard(room, later) is some(hazard) { return hazard }
   }
@@ -67,9 +71,10 @@ pub fn offered(room: Room, tile: Tile, beat: Int) -> Hand? {
   }
 
   // A hand is offered only when the next whole figure is clear.
+  claim if result is some(hand) { hand.first_hazard(room, beat) is none }
   claim if result is some(hand) {
     every later in beat..beat + room.couples[hand.couple].figure.beats {
-      hand.next_hazard(room, later) is none and hand.has_space(room, later + 1)
+      hand.has_space(room, later + 1)
     }
   }
 

@@ -1,5 +1,6 @@
 import ./figure { Figure }
-import ./helpers { at, couple, empty_room, ferry_room }
+import ./helpers { at, couple, empty_room, ferry_room, random_room, tiles }
+import ./model
 import ./programme
 import ./room { Exchange }
 
@@ -51,72 +52,20 @@ test "no hand is offered if the chaperone would see her on the way" {
   expect offered(unwatched, entrance, 2) == from_west
 }
 
-// A plain model of an offer, which works only from where everyone stands after each beat.
-type Spot = (Int, Int)
-
-fn spot(figure: Figure, beat: Int, offset: Spot = (0, 0)) -> Spot {
-  tile = figure.poses[beat % figure.beats].tile
-  (tile.column + offset.0, tile.row + offset.1)
-}
-
-fn swept(from: Spot, to: Spot) -> List<Spot> {
-  is_glide = (to.0 - from.0).abs() + (to.1 - from.1).abs() == 2
-  if is_glide { [((from.0 + to.0) / 2, (from.1 + to.1) / 2), to] } else { [to] }
-}
-
-fn is_floor(place: Room, target: Spot) -> Bool {
-  place.floor.rows.get(target.1) is some(row)
-    and row.get(target.0) is some(ground)
-    and ground != :pillar
-}
-
-fn is_watched(place: Room, target: Spot, beat: Int) -> Bool {
-  chaperone = place.chaperone else return false
-  facing = chaperone.poses[beat % 3].facing
-  var looking = spot(chaperone, beat)
-  loop {
-    looking = (looking.0 + facing.across, looking.1 + facing.down)
-    if not is_floor(place, looking) { return false }
-    if place.couples.any(other => spot(other.figure, beat) == looking) { return false }
-    if looking == target { return true }
+fn expect_offers_match(place: Room, beat: Int) {
+  for tile in tiles(place) {
+    expect offered(place, tile, beat).map(hand => (hand.couple, hand.side))
+      == model.offer(place, (tile.column, tile.row), beat)
   }
-}
-
-fn would_offer(place: Room, index: Size, guest: Spot, now: Int) -> Bool {
-  var others = place.couples.map(other => other.figure)
-  own = others.remove(index)
-  if place.chaperone is some(chaperone) { others.push(chaperone) }
-
-  offset = (guest.0 - spot(own, now).0, guest.1 - spot(own, now).1)
-  if offset.0.abs() + offset.1.abs() != 1 { return false }
-
-  for beat in now..now + own.beats {
-    from = spot(own, beat, offset)
-    for hers in swept(from, spot(own, beat + 1, offset)) {
-      if not is_floor(place, hers) or is_watched(place, hers, beat + 1) { return false }
-      for other in others {
-        theirs = swept(spot(other, beat), spot(other, beat + 1))
-        if theirs.has(hers) or (hers == spot(other, beat) and theirs.has(from)) { return false }
-      }
-    }
-  }
-
-  place.lead_at(index, now).is_gallant
 }
 
 test "offers match the model on every tile and beat of every ballroom" {
   for errand in programme.errands() {
-    place = errand.ballroom.room
-    for beat in 0..place.period() {
-      for row, grounds in place.floor.rows {
-        for column in 0..grounds.size {
-          offers = List.filled_by(
-            place.couples.size,
-            index => would_offer(place, index, (column, row), beat),
-          )
-          expect offered(place, Tile { column, row }, beat)?.couple == offers.find(true)
-        }
-      }
-    }
+    for beat in 0..errand.ballroom.room.period() { expect_offers_match(errand.ballroom.room, beat) }
   }
+}
+
+test "offers match the model in any room" (seed: u32, first_beat: u8) {
+  place = random_room(seed)
+  for beat in Int(first_beat)..Int(first_beat) + 30 { expect_offers_match(place, beat) }
 }

@@ -1,9 +1,10 @@
 // Small rooms and short ways to dance in them, for the other tests.
+import random { Rng }
 import ./dance { Action, Guest }
 import ./figure { Figure }
 import ./floor { Floor }
 import ./pose { Direction, Footwork, Pose, Tile }
-import ./room { Couple, Lead, Room }
+import ./room { Couple, Exchange, Lead, Room }
 
 pub const uneven_bar: [Footwork; 7] = [:glide, :step, :step, :turn, :glide, :step, :turn]
 pub const only_steps: [Footwork; 7] = [:step; 7]
@@ -53,4 +54,61 @@ pub fn danced(room: Room, letters: Str) -> Guest {
   var guest = Guest.new(room)
   for action in actions(letters) { guest = guest.after(room, action) }
   guest
+}
+
+pub fn tiles(room: Room) -> List<Tile> {
+  var all = List<Tile>()
+  for row, grounds in room.floor.rows {
+    for column in 0..grounds.size { all.push(Tile { column, row }) }
+  }
+
+  all
+}
+
+// Returns a small, crowded room. Its dancers may well run into walls, pillars and each other, and
+// it may have no route.
+pub fn random_room(seed: u32) -> Room {
+  var rng = random.new(seed), plan = "", bar = only_steps
+  for _ in 0..5 {
+    for _ in 0..6 {
+      plan.push(one_of(edit rng, "...................~~~#*".bytes))
+    }
+
+    plan.push('\n')
+  }
+
+  for edit footwork in bar {
+    footwork = one_of(edit rng, [Footwork.glide, :step, :step, :turn])
+  }
+
+  var room = Room { floor: Floor.parse(plan), entrance: random_pose(edit rng), bar }
+  for index in 0..rng.below(4) {
+    lead = Lead { name: "Lead {index}", is_gallant: rng.chance(0.7) }
+    figure = random_figure(edit rng, rng.between(1, 6))
+    room.couples.push(Couple { lead, partner: "Berta", figure })
+  }
+
+  if not room.couples.is_empty() and rng.chance(0.6) {
+    count = room.couples.size
+    room.exchange = Exchange { first: rng.below(count), second: rng.below(count) }
+  }
+
+  if rng.chance(0.5) { room.chaperone = random_figure(edit rng, 3) }
+  room
+}
+
+fn one_of<T: Copy>(edit rng: Rng, choices: [T]) -> T { choices[rng.below(choices.size)] }
+
+fn random_pose(edit rng: Rng) -> Pose {
+  at(rng.below(6), rng.below(5), one_of(edit rng, Direction.all))
+}
+
+// Draws moves until they happen to make a figure.
+fn random_figure(edit rng: Rng, beats: Size) -> Figure {
+  start = random_pose(edit rng)
+  loop {
+    var notation = ""
+    for _ in 0..beats { notation.push(one_of(edit rng, "NESWneswnesw^>v<".bytes)) }
+    return Figure.parse(beats, start, notation) catch _ { continue }
+  }
 }

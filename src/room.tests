@@ -1,4 +1,5 @@
-import ./helpers { at, couple, empty_room, watched_room }
+import ./helpers { at, couple, empty_room, random_room, watched_room }
+import ./model
 
 const wide_floor = ".......\n.......\n.......\n......."
 
@@ -25,6 +26,15 @@ fn leads(room: Room, beat: Int) -> Text {
 test "two couples change partners only when their figures end together" {
   expect leads(changing_room(), each(0, 4, 6, 11, 24, 35)) == "ABC"
   expect leads(changing_room(), each(12, 16, 18, 23, 36)) == "CBA"
+}
+
+test "the leads and the period match the model in any room" (seed: u32) {
+  room = random_room(seed)
+  expect room.period() % model.cycle(room) == 0
+  for beat in 0..150 {
+    expect List.filled_by(room.couples.size, index => room.lead_at(index, beat))
+      == model.leads(room, beat)
+  }
 }
 
 fn columns_seen(room: Room, beat: Int) -> List<Int> { room.gaze_at(beat).map(tile => tile.column) }

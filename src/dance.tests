@@ -1,4 +1,8 @@
-import ./helpers { at, couple, danced, empty_room, ferry_room, uneven_bar, watched_room }
+import ./helpers {
+  at, couple, danced, empty_room, ferry_room, random_room, tiles, uneven_bar, watched_room,
+}
+import ./model
+import ./programme
 
 const wide_floor = ".......\n.......\n.......\n.......\n......."
 
@@ -73,4 +77,42 @@ test "the chaperone catches her on the beat that she looks her way" {
 test "she can't glide through the chaperone, or through her gaze" {
   room = watched_room(wide_floor, uneven_bar)
   expect danced(Room { ..room, entrance: at(2, each(0, 1), :east) }, "e") fails :caught
+}
+
+// If the action takes a hand, this follows the ride to its end.
+fn expect_beat_matches(room: Room, guest: Guest, action: Action) {
+  expected = model.after(room, model.state_of(guest), action) catch broke {
+    _ = guest.after(room, action) catch misstep {
+      expect broke.missteps.has(misstep)
+      return
+    }
+
+    panic("{action} should have broken step")
+  }
+
+  moved = guest.after(room, action)
+  expect model.state_of(moved) == expected
+  expect moved.has_arrived(room) == model.has_arrived(room, expected)
+  if moved.held is not none {
+    expect_beat_matches(room, moved, model.actions[moved.beat % 5])
+  }
+}
+
+fn expect_beats_match(room: Room, beat: Size) {
+  for tile in tiles(room) {
+    for facing in Direction.all {
+      guest = Guest { pose: Pose { tile, facing }, beat }
+      for action in model.actions { expect_beat_matches(room, guest, action) }
+    }
+  }
+}
+
+test "every action matches the model, from every pose and beat of every ballroom" {
+  room = programme.errands()[each(0..7)].ballroom.room
+  for beat in 0..room.period() { expect_beats_match(room, beat) }
+}
+
+test "every action matches the model in any room" (seed: u32, first_beat: u8) {
+  room = random_room(seed)
+  for beat in Int(first_beat)..Int(first_beat) + 14 { expect_beats_match(room, beat) }
 }

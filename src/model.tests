@@ -1,5 +1,6 @@
 // A slow, plain model of the rules. It reads a room's plan and the poses of its figures, and calls
 // none of the game's functions, so that a slip in one of them can't be in both.
+import ./dance { Action, Guest }
 import ./figure { Figure }
 import ./floor { Ground }
 import ./pose { Direction }
@@ -113,4 +114,66 @@ pub fn offer(place: Room, guest: Spot, now: Int) -> (Size, Direction)? {
   }
 
   none
+}
+
+// `held` is the couple that carries her, and the side of it that she's on.
+pub data State { spot: Spot, facing: Direction, beat: Int, held: (Size, Direction)? = none }
+
+// All of the ways in which an action breaks step. The game has to name one of them.
+pub data Broke { missteps: List<Misstep> }
+
+pub const actions: [Action; 5] = [:go(:north), :go(:east), :go(:south), :go(:west), :take_hand]
+
+pub fn state_of(guest: Guest) -> State {
+  State {
+    spot: (guest.pose.tile.column, guest.pose.tile.row),
+    facing: guest.pose.facing,
+    beat: guest.beat,
+    held: guest.held.map(hand => (hand.couple, hand.side)),
+  }
+}
+
+pub fn after(place: Room, now: State, action: Action) -> State {
+  if now.held is some(held) { return carried(place, now, held) }
+  match action {
+    :go(direction) => stepped(place, now, direction)
+    :take_hand => {
+      held = offer(place, now.spot, now.beat) else fail Broke { missteps: [:no_hand] }
+      carried(place, now, held)
+    }
+  }
+}
+
+fn carried(place: Room, now: State, held: (Size, Direction)) -> State {
+  figure = place.couples[held.0].figure
+  theirs = figure.poses[(now.beat + 1) % figure.beats]
+  State {
+    spot: toward(spot(figure, now.beat + 1), held.1),
+    facing: theirs.facing,
+    beat: now.beat + 1,
+    held: if theirs == figure.poses[0] { none } else { held },
+  }
+}
+
+fn stepped(place: Room, now: State, direction: Direction) -> State {
+  var next = State { ..now, beat: now.beat + 1 }
+  match place.bar[now.beat % 7] {
+    :glide if direction == now.facing => next.spot = toward(toward(now.spot, direction), direction)
+    :step => next.spot = toward(now.spot, direction)
+    // The directions are listed clockwise.
+    :turn if (Int(direction) + Int(now.facing)) % 2 == 1 => next.facing = direction
+    else => fail Broke { missteps: [:wrong_step] }
+  }
+
+  var missteps = hazards(place, now.spot, next.spot, now.beat)
+  if swept(now.spot, next.spot).any(hers => ground(place, hers) is :open_floor) {
+    missteps.push(:unescorted)
+  }
+
+  if not missteps.is_empty() { fail Broke { missteps } }
+  next
+}
+
+pub fn has_arrived(place: Room, now: State) -> Bool {
+  now.held is none and ground(place, now.spot) is :goal
 }

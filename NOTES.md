@@ -23,4 +23,5 @@
 - If two leads could offer a hand, the one who is listed first does.
 - The chaperone sees straight ahead from where each beat leaves her, as far as a wall, a pillar or a couple. Gliding through that line counts as being seen.
 - Gliding over the goal, or being carried past it, delivers nothing.
+- The game refuses to start if a room's entrance isn't parquet, if a dancer begins on it or the chaperone begins by looking at it, if a dancer would ever meet a wall, a pillar or another dancer, or if a change of partners doesn't name two of the room's couples.
 - Every room is open from the start. Nothing is saved, so best crossings last until the program ends.

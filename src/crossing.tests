@@ -1,5 +1,8 @@
-import ./helpers { actions, empty_room, ferry_room, uneven_bar }
+import random
+import ./helpers { actions, empty_room, ferry_room, random_room, uneven_bar }
+import ./model { Distances }
 import ./programme
+import ./route { NoRoute }
 
 fn played(room: Room, letters: Str) -> Crossing {
   var crossing = Crossing.new(Ballroom.new(room))
@@ -51,4 +54,77 @@ test "at a dead end, the hint says how many beats to take back" {
   expect played(corridor, "e").hint() == :play(:go(:east), 2)
   expect played(corridor, each("ew", "eew")).hint() == :take_back(1)
   expect played(corridor, "eww").hint() == :take_back(2)
+}
+
+fn beats_to_go(crossing: Crossing, distances: Distances) -> Int? {
+  distances.from(model.state_of(crossing.guest))
+}
+
+// Does as the hint says, and expects that to be the least that she can do.
+fn expect_best_hint(crossing: Crossing, distances: Distances) {
+  var obeying = copy crossing
+  match crossing.hint() else panic("there's no hint") {
+    :play(action, beats) => {
+      obeying.play(action)
+      expect beats_to_go(crossing, distances) == beats
+      expect beats_to_go(obeying, distances) == beats - 1
+    }
+    :take_back(beats) => {
+      for _ in 0..beats {
+        expect beats_to_go(obeying, distances) is none
+        obeying.take_back()
+      }
+
+      expect beats_to_go(obeying, distances) is not none
+    }
+  }
+}
+
+// Dances at random without breaking step, and checks each hint. Returns them with their beats.
+fn wander(take start: Crossing, distances: Distances, seed: Int) -> List<(Int, Hint)> {
+  var crossing = start, rng = random.new(seed), hints = List<(Int, Hint)>()
+  while hints.size < 20 and crossing.hint() is some(hint) {
+    expect_best_hint(crossing, distances)
+    hints.push((crossing.guest.beat, hint))
+    (action, _) =
+      rng.choice(model.choices(crossing.room, model.state_of(crossing.guest))) else break
+    crossing.play(action)
+  }
+
+  hints
+}
+
+test "hints are the best there are, on detours from every beat of every room's route" {
+  set_time_limit(120s)
+  ballroom = programme.errands()[each(0..7)].ballroom
+  distances = Distances(ballroom.room)
+  var crossing = Crossing.new(ballroom), hints = List<(Int, Hint)>()
+  for action in ballroom.route {
+    for seed in 0..8 {
+      hints.append(wander(crossing, distances, 8 * crossing.guest.beat + seed))
+    }
+
+    crossing.play(action)
+  }
+
+  // The detours have to include ones that cost beats, and ones that go on into a dead end. Two of
+  // the rooms have no dead end that's more than two beats deep.
+  expect hints.any(((spent, hint)) => hint is :play(_, left) and spent + left > ballroom.route.size)
+  expect hints.any(((_, hint)) => hint is :take_back(beats) and beats >= 2)
+}
+
+test "an orderly room is refused only if it has no route, and its hints are the best there are" {
+  for seed in u32(0)..1000 {
+    room = random_room(seed)
+    if not model.is_orderly(room) { continue }
+
+    distances = Distances(room)
+    if distances.from(model.state_of(Guest.new(room))) is some(fewest) {
+      ballroom = Ballroom.new(room)
+      expect ballroom.route.size == fewest
+      _ = wander(Crossing.new(ballroom), distances, seed)
+    } else {
+      expect Ballroom.new(room) fails NoRoute {}
+    }
+  }
 }

@@ -72,6 +72,26 @@ fn hazards(place: Room, from: Spot, to: Spot, beat: Int, escort: Size? = none) -
   found
 }
 
+// Whether the guest has a safe place to come in, and the dancers never get in each other's way.
+pub fn is_orderly(place: Room) -> Bool {
+  var figures = place.couples.map(couple => couple.figure)
+  if place.chaperone is some(chaperone) { figures.push(chaperone) }
+
+  for beat in 0..cycle(place) {
+    for index, figure in figures {
+      (from, to) = (spot(figure, beat), spot(figure, beat + 1))
+      if not swept(from, to).all(theirs => is_floor(place, theirs)) { return false }
+      if figures[..index].any(other => runs_into(from, to, other, beat)) { return false }
+    }
+  }
+
+  entrance = (place.entrance.tile.column, place.entrance.tile.row)
+  ground(place, entrance) is :parquet
+    and not is_watched(place, entrance, 0)
+    and figures.all(figure => spot(figure, 0) != entrance)
+    and not (place.exchange is some(pair) and pair.first == pair.second)
+}
+
 // Goes through the beats so far, and swaps the two leads each time that both figures end.
 pub fn leads(place: Room, now: Int) -> List<Lead> {
   var all = place.couples.map(couple => couple.lead)
@@ -176,4 +196,53 @@ fn stepped(place: Room, now: State, direction: Direction) -> State {
 
 pub fn has_arrived(place: Room, now: State) -> Bool {
   now.held is none and ground(place, now.spot) is :goal
+}
+
+// Returns where she is after each action that doesn't break step.
+pub fn choices(place: Room, now: State) -> List<(Action, State)> {
+  var found = List<(Action, State)>()
+  for action in actions {
+    found.push((action, after(place, now, action) catch _ { continue }))
+  }
+
+  found
+}
+
+// The fewest beats that it takes to deliver the note, from each state that she can get into. A
+// state that has no route isn't listed.
+pub type Distances { cycle: Int, beats: Map<State, Int> = Map() }
+
+pub fn Distances.from(self, now: State) -> Int? { @beats.get(folded(now, @cycle)) }
+
+fn folded(now: State, cycle: Int) -> State { State { ..now, beat: now.beat % cycle } }
+
+// The game searches forward from the guest. This lists every state, and works back from the goals.
+pub fn Distances.new(place: Room) -> Distances {
+  start = place.entrance
+  var distances = Distances { cycle: cycle(place) }, successors = Map<State, List<State>>()
+  var waiting: List<State> = [
+    State { spot: (start.tile.column, start.tile.row), facing: start.facing, beat: 0 },
+  ]
+
+  while waiting.pop() is some(now) {
+    if has_arrived(place, now) {
+      distances.beats[now] = 0
+    } else if not successors.has(now) {
+      successors[now] = choices(place, now).map(((_, next)) => folded(next, distances.cycle))
+      waiting.extend(successors[now])
+    }
+  }
+
+  var beats = 1
+  loop {
+    nearest =
+      successors.keys().filter(now => successors[now].any(next => distances.beats.has(next)))
+    if nearest.is_empty() { return distances }
+    for now in nearest {
+      distances.beats[now] = beats
+      _ = successors.swap_remove(now)
+    }
+
+    beats += 1
+  }
 }

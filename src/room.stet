@@ -34,6 +34,13 @@ pub type Misstep = wrong_step | blocked | unescorted | no_hand | collided(couple
 // In these methods, `beat` is the number of beats that the band has played so far.
 pub fn Room.next_footwork(self, beat: Int) -> Footwork { @bar[beat.floor_mod(beats_per_bar)] }
 
+// Returns the figure of each couple, and then the chaperone's.
+pub fn Room.dancers(self) -> List<Figure> {
+  var all = @couples.map(couple => couple.figure)
+  if @chaperone is some(chaperone) { all.push(chaperone) }
+  all
+}
+
 fn common_multiple(a: Int, b: Int) -> Int { a / a.gcd(b) * b }
 
 pub fn Room.beats_between_changes(self, exchange: Exchange) -> Int {

@@ -2,15 +2,17 @@
 import ./dance { Action, Guest }
 import ./hand { Hand }
 import ./pose { Pose }
+import ./rehearsal { rehearse }
 import ./room { Room }
 
-// A room with a route across it. The game can be played in nothing else.
+// A room that passed its rehearsal, with a route across it. The game can be played in nothing else.
 pub type Ballroom { pub readonly room: Room, pub readonly route: List<Action> }
   claim crosses(@room, @route)
 
 pub data NoRoute {}
 
 pub fn Ballroom.new(take room: Room) -> Ballroom {
+  rehearse(room)
   route = shortest(room, Guest.new(room)) else fail NoRoute {}
   if not crosses(room, route) { panic("the search found a route that can't be danced") }
   Ballroom { room, route }

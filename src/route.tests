@@ -10,6 +10,12 @@ test "a room with no route is refused" {
   expect Ballroom.new(empty_room(each("..#*", "..~*", "...."))) fails NoRoute {}
 }
 
+test "a room with a flaw is refused, even though it has a route" {
+  room = Room { ..empty_room("..*\n..."), couples: [couple(at(0, 0, :north), "sn")] }
+  expect shortest(room, Guest.new(room)) == actions("ee")
+  expect Ballroom.new(room) fails :entrance_occupied
+}
+
 test "a clear corridor is refused if the bar can't be danced along it" {
   expect Ballroom.new(empty_room(".....*")).route.size == 5
   expect Ballroom.new(empty_room(".....*", uneven_bar)) fails NoRoute {}

@@ -85,10 +85,10 @@ test "a hand that would only bring her back says so" {
 
 test "a lead who withholds his hand says why" {
   var blocked = ferry_room()
-  blocked.floor = Floor.parse(".~~~..\n.~#~..\n*~~~..")
+  blocked.floor = Floor.parse(".~~~..\n.~~~..\n..#~..\n*.....")
   errand = Errand { title: "", advice: "", note: "", ballroom: Ballroom.new(blocked) }
   var app = App.new([errand]), session = ui.Session.new((80, 24))
-  session.send_keys("\rsw")
+  session.send_keys("\rssd")
   expect render(edit session, edit app)
     .contains("Anton offers no hand: in the figure ahead, a wall or a pillar is in the way.")
 }

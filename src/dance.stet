@@ -33,7 +33,7 @@ pub spec fn Guest.is_in_good_hands(self, room: Room) -> Bool {
 }
 
 pub spec fn Guest.has_space(self, room: Room) -> Bool {
-  room.is_vacant(@pose.tile.column, @pose.tile.row, @beat, none)
+  room.is_vacant(@pose.tile.spot(), @beat, none)
 }
 
 pub fn Guest.offered_hand(self, room: Room) -> Hand? {

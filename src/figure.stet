@@ -1,5 +1,5 @@
 // A figure is a round of moves, one to a beat, which a dancer repeats all night.
-import ./pose { Move, Pose, Stride, Tile, is_away }
+import ./pose { Direction, Move, Path, Pose, Spot, Stride, is_away }
 
 // `poses[i]` is the pose after i beats.
 pub type Figure {
@@ -77,12 +77,17 @@ pub fn Figure.next_move(self, beat: Int) -> Move { @moves[beat.floor_mod(@beats)
 
 pub fn Figure.next_stride(self, beat: Int) -> Stride {
   // The dancer never jumps, even from the end of one round to the start of the next.
-  claim result.from == @poses[beat.floor_mod(@beats)].tile
-  claim result.to == @poses[(beat + 1).floor_mod(@beats)].tile
+  claim result.path() == @next_path(beat)
 
   @pose_at(beat).tile.stride(@next_move(beat))
 }
 
 pub fn Figure.beats_left(self, beat: Int) -> Size { @beats - beat.floor_mod(@beats) }
 
-pub spec fn Figure.tile_at(self, beat: Int) -> Tile { @poses[beat.floor_mod(@beats)].tile }
+pub spec fn Figure.spot_at(self, beat: Int) -> Spot { @poses[beat.floor_mod(@beats)].tile.spot() }
+
+pub spec fn Figure.facing_at(self, beat: Int) -> Direction { @poses[beat.floor_mod(@beats)].facing }
+
+pub spec fn Figure.next_path(self, beat: Int) -> Path {
+  Path { from: @spot_at(beat), to: @spot_at(beat + 1) }
+}

@@ -1,5 +1,5 @@
 // The plan of a ballroom's floor.
-import ./pose { Tile }
+import ./pose { Path, Spot, Tile }
 
 // The guest may cross the `open_floor` only on a dancer's arm. She delivers the note on a `goal`.
 pub type Ground = parquet | open_floor | goal | pillar | wall
@@ -35,18 +35,27 @@ fn ground_for(symbol: Char) -> Ground {
 }
 
 pub fn Floor.ground(self, tile: Tile) -> Ground {
+  claim result == @ground_at(tile.spot())
+
   row = @rows.get(tile.row) else return :wall
   row.get(tile.column) else :wall
 }
 
-pub spec fn Floor.has_space_at(self, column: Int, row: Int) -> Bool {
-  0 <= row < @rows.size
-    and 0 <= column < @rows[row].size
-    and @rows[row][column] is :parquet | :open_floor | :goal
+pub spec fn Floor.ground_at(self, spot: Spot) -> Ground {
+  is_inside = 0 <= spot.row < @rows.size and 0 <= spot.column < @rows[spot.row].size
+  if is_inside { @rows[spot.row][spot.column] } else { :wall }
+}
+
+pub spec fn Floor.has_space_at(self, spot: Spot) -> Bool {
+  @ground_at(spot) is :parquet | :open_floor | :goal
+}
+
+pub spec fn Floor.has_space_along(self, path: Path) -> Bool {
+  @has_space_at(path.middle()) and @has_space_at(path.to)
 }
 
 pub fn Floor.is_solid(self, tile: Tile) -> Bool {
-  claim result != @has_space_at(tile.column, tile.row)
+  claim result != @has_space_at(tile.spot())
 
   @ground(tile) is :pillar | :wall
 }

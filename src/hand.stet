@@ -1,12 +1,12 @@
 // When a dancer offers a hand, and where it carries the guest.
-import ./pose { Direction, Pose, Stride, Tile, is_away }
+import ./pose { Direction, Pose, Stride, Tile }
 import ./room { Misstep, Room }
 
 // She keeps to one side of the couple, such as its north, and makes every move that it makes.
 pub data Hand { couple: Size, side: Direction }
 
 pub fn Hand.pose_at(self, room: Room, beat: Int) -> Pose {
-  claim is_away(room.couples[@couple].figure.tile_at(beat), @side, 1, result.tile)
+  claim result.tile.spot() == room.couples[@couple].figure.spot_at(beat).away(@side, 1)
 
   theirs = room.couples[@couple].figure.pose_at(beat)
   Pose { tile: theirs.tile.shifted(@side), facing: theirs.facing }
@@ -21,8 +21,7 @@ fn Hand.next_stride(self, room: Room, beat: Int) -> Stride {
 
 pub spec fn Hand.has_space(self, room: Room, beat: Int) -> Bool {
   couple = room.couples.get(@couple) else return false
-  theirs = couple.figure.tile_at(beat)
-  room.is_vacant(theirs.column + @side.across, theirs.row + @side.down, beat, none)
+  room.is_vacant(couple.figure.spot_at(beat).away(@side, 1), beat, none)
 }
 
 fn Hand.next_hazard(self, room: Room, beat: Int) -> Misstep? {

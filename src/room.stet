@@ -1,7 +1,7 @@
 // A room, and all that happens in it whatever the guest does.
 import ./figure { Figure }
 import ./floor { Floor }
-import ./pose { Footwork, Pose, Stride, Tile }
+import ./pose { Footwork, Path, Pose, Spot, Stride, Tile }
 
 pub const beats_per_bar = 7
 
@@ -68,25 +68,48 @@ pub fn Room.period(self) -> Int {
   period
 }
 
-// No wall, pillar or dancer is on the tile, apart from the couple that is `ignored`.
-pub spec fn Room.is_vacant(self, column: Int, row: Int, beat: Int, ignored: Size?) -> Bool {
-  @floor.has_space_at(column, row)
-    and not (@chaperone is some(chaperone) and is_at(chaperone.tile_at(beat), column, row))
-    and every index, couple in @couples {
-      ignored == index or not is_at(couple.figure.tile_at(beat), column, row)
-    }
+// No wall, pillar or dancer is on the spot, apart from the couple that is `ignored`.
+pub spec fn Room.is_vacant(self, spot: Spot, beat: Int, ignored: Size?) -> Bool {
+  @floor.has_space_at(spot)
+    and not (@chaperone is some(chaperone) and chaperone.spot_at(beat) == spot)
+    and every index, couple in @couples { ignored == index or couple.figure.spot_at(beat) != spot }
 }
 
-spec fn is_at(tile: Tile, column: Int, row: Int) -> Bool {
-  tile.column == column and tile.row == row
+// The spot is straight ahead of the chaperone, and she can see all the way to it.
+pub spec fn Room.is_watched(self, spot: Spot, beat: Int) -> Bool {
+  chaperone = @chaperone else return false
+  (hers, facing) = (chaperone.spot_at(beat), chaperone.facing_at(beat))
+  distance = (spot.column - hers.column).abs() + (spot.row - hers.row).abs()
+  distance > 0
+    and spot == hers.away(facing, distance)
+    and every nearer in 1..=distance { @can_be_seen_through(hers.away(facing, nearer), beat) }
+}
+
+spec fn Room.can_be_seen_through(self, spot: Spot, beat: Int) -> Bool {
+  @floor.has_space_at(spot) and every couple in @couples { couple.figure.spot_at(beat) != spot }
+}
+
+// On the next beat, the chaperone runs into someone on this path, or sees her.
+pub spec fn Room.is_caught_on(self, path: Path, beat: Int) -> Bool {
+  (@chaperone is some(chaperone) and path.collides_with(chaperone.next_path(beat)))
+    or @is_watched(path.middle(), beat + 1)
+    or @is_watched(path.to, beat + 1)
+}
+
+// On the next beat, this path meets no wall, pillar or gaze, and no dancer but the `escort`.
+pub spec fn Room.is_clear(self, path: Path, beat: Int, escort: Size?) -> Bool {
+  @floor.has_space_along(path)
+    and not @is_caught_on(path, beat)
+    and every index, couple in @couples {
+      escort == index or not path.collides_with(couple.figure.next_path(beat))
+    }
 }
 
 // Returns what would stop the guest if she made this stride on the next beat. The couple that
 // carries her, her `escort`, moves as she does and so is never in her way.
 pub fn Room.hazard(self, stride: Stride, beat: Int, escort: Size? = none) -> Misstep? {
-  claim if result is none {
-    @is_vacant(stride.to.column, stride.to.row, beat + 1, escort)
-  }
+  claim (result is none) == @is_clear(stride.path(), beat, escort)
+  claim if result is none { @is_vacant(stride.to.spot(), beat + 1, escort) }
 
   if @floor.is_solid(stride.through) or @floor.is_solid(stride.to) { return :blocked }
   for index, couple in @couples {
@@ -100,11 +123,22 @@ pub fn Room.hazard(self, stride: Stride, beat: Int, escort: Size? = none) -> Mis
 
 // The chaperone looks straight ahead, as far as the first wall, pillar or couple.
 pub fn Room.gaze_at(self, beat: Int) -> List<Tile> {
+  claim every tile: Tile { result.has(tile) == @is_watched(tile.spot(), beat) }
+
   chaperone = @chaperone else return []
   hers = chaperone.pose_at(beat)
   var gaze = List<Tile>(), tile = hers.tile.shifted(hers.facing)
   while not @floor.is_solid(tile)
       and @couples.all(couple => couple.figure.pose_at(beat).tile != tile) {
+    invariant tile.spot() == hers.tile.spot().away(hers.facing, gaze.size + 1)
+    invariant every index, seen in gaze {
+      seen.spot() == hers.tile.spot().away(hers.facing, index + 1)
+    }
+
+    invariant every nearer in 1..=gaze.size {
+      @can_be_seen_through(hers.tile.spot().away(hers.facing, nearer), beat)
+    }
+
     gaze.push(tile)
     tile = tile.shifted(hers.facing)
   }

@@ -2,6 +2,7 @@
 import ./figure { Figure }
 import ./floor { Floor }
 import ./pose { Footwork, Path, Pose, Spot, Stride, Tile }
+import ./rounds { common_multiple, has_swapped, swaps_on_each_interval }
 
 pub const beats_per_bar = 7
 
@@ -41,16 +42,39 @@ pub fn Room.dancers(self) -> List<Figure> {
   all
 }
 
-fn common_multiple(a: Int, b: Int) -> Int { a / a.gcd(b) * b }
-
 pub fn Room.beats_between_changes(self, exchange: Exchange) -> Int {
   common_multiple(@couples[exchange.first].figure.beats, @couples[exchange.second].figure.beats)
 }
 
+// The two couples of the exchange swap leads each time that their figures end together.
+pub spec fn Room.lead_of(self, couple: Int, beat: Int) -> Lead? {
+  var origin = couple
+  if @exchange is some(exchange)
+      and @couples.get(exchange.first) is some(first)
+      and @couples.get(exchange.second) is some(second)
+      and has_swapped(first.figure.beats, second.figure.beats, beat) {
+    if couple == exchange.first { origin = exchange.second }
+    if couple == exchange.second { origin = exchange.first }
+  }
+
+  @couples.get(origin)?.lead
+}
+
 pub fn Room.lead_at(self, couple: Size, beat: Int) -> Lead {
-  if @exchange is some(exchange) and beat / @beats_between_changes(exchange) % 2 == 1 {
-    if couple == exchange.first { return @couples[exchange.second].lead }
-    if couple == exchange.second { return @couples[exchange.first].lead }
+  claim result == @lead_of(couple, beat)
+
+  if @exchange is some(exchange) {
+    interval = @beats_between_changes(exchange)
+    proof swaps_on_each_interval(
+      @couples[exchange.first].figure.beats,
+      @couples[exchange.second].figure.beats,
+      interval,
+      beat,
+    )
+    if beat / interval % 2 == 1 {
+      if couple == exchange.first { return @couples[exchange.second].lead }
+      if couple == exchange.second { return @couples[exchange.first].lead }
+    }
   }
 
   @couples[couple].lead

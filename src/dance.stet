@@ -1,6 +1,6 @@
 // The rules for one beat of the guest's crossing.
 import ./hand { Hand }
-import ./pose { Direction, Footwork, Move, Pose, is_away }
+import ./pose { Direction, Footwork, Move, Path, Pose, is_away }
 import ./room { Misstep, Room }
 
 // `beat` is the number of beats that she has spent.
@@ -24,12 +24,16 @@ spec fn is_danced(footwork: Footwork, before: Pose, toward: Direction, after: Po
   }
 }
 
-// If she holds a hand, there's space for her until its figure ends.
+// If she holds a hand, she's beside its couple, and the way is clear until its figure ends.
 pub spec fn Guest.is_in_good_hands(self, room: Room) -> Bool {
   held = @held else return true
-  if held.couple >= room.couples.size { return false }
+  if not held.is_at(room, @beat, @pose.tile.spot()) { return false }
   beats = room.couples[held.couple].figure.beats
-  every later in @beat..@beat + beats - @beat % beats { held.has_space(room, later + 1) }
+  every later in @beat..@beat + beats - @beat % beats { held.is_clear(room, later) }
+}
+
+pub spec fn Guest.path_to(self, next: Guest) -> Path {
+  Path { from: @pose.tile.spot(), to: next.pose.tile.spot() }
 }
 
 pub spec fn Guest.has_space(self, room: Room) -> Bool {
@@ -57,6 +61,11 @@ pub fn Guest.after(self, room: Room, action: Action) -> Guest {
       and result.pose == held.pose_at(room, result.beat)
       and result.held
         == if result.beat % room.couples[held.couple].figure.beats == 0 { none } else { some(held) }
+  }
+
+  // Nothing trips her on the way, whether she's carried or not.
+  claim if succeeds and @is_in_good_hands(room) {
+    room.is_clear(@path_to(result), @beat, carrier?.couple)
   }
 
   // No beat leaves her in a wall, a pillar or a dancer.

@@ -24,6 +24,48 @@ spec fn is_danced(footwork: Footwork, before: Pose, toward: Direction, after: Po
   }
 }
 
+// The beat allows a move that way, and it would meet nothing and keep off the open floor.
+spec fn Guest.may_go(self, room: Room, toward: Direction) -> Bool {
+  facing = @pose.facing
+  (is_allowed, distance) = match room.bar[@beat % 7] {
+    :glide => (toward == facing, 2)
+    :step => (true, 1)
+    :turn => ((toward is :north | :south) == (facing is :east | :west), 0)
+  }
+
+  path = Path { from: @pose.tile.spot(), to: @pose.tile.spot().away(toward, distance) }
+  is_allowed and room.is_clear(path, @beat, none) and not room.floor.is_open_along(path)
+}
+
+// The action wouldn't break step.
+pub spec fn Guest.may(self, room: Room, action: Action) -> Bool {
+  if @held is not none { return true }
+  match action {
+    :go(toward) => @may_go(room, toward)
+    :take_hand => any hand: Hand { hand.is_due(room, @pose.tile.spot(), @beat) }
+  }
+}
+
+// She's beside the couple and faces as it does, and has let go if its figure has just ended.
+spec fn Guest.was_carried_by(self, room: Room, held: Hand) -> Bool {
+  couple = room.couples.get(held.couple) else return false
+  held.is_at(room, @beat, @pose.tile.spot())
+    and @pose.facing == couple.figure.facing_at(@beat)
+    and @held == if @beat % couple.figure.beats == 0 { none } else { some(held) }
+}
+
+// `next` is what the action makes of her, one beat later.
+pub spec fn Guest.becomes(self, room: Room, action: Action, next: Guest) -> Bool {
+  if next.beat != @beat + 1 { return false }
+  if @held is some(held) { return next.was_carried_by(room, held) }
+  match action {
+    :go(toward) => next.held is none and is_danced(room.bar[@beat % 7], @pose, toward, next.pose)
+    :take_hand => any hand: Hand {
+      hand.is_due(room, @pose.tile.spot(), @beat) and next.was_carried_by(room, hand)
+    }
+  }
+}
+
 // If she holds a hand, she's beside its couple, and the way is clear until its figure ends.
 pub spec fn Guest.is_in_good_hands(self, room: Room) -> Bool {
   held = @held else return true
@@ -46,10 +88,9 @@ pub fn Guest.offered_hand(self, room: Room) -> Hand? {
 
 // Returns the guest one beat later, or fails if she breaks step.
 pub fn Guest.after(self, room: Room, action: Action) -> Guest {
-  claim if succeeds { result.beat == @beat + 1 }
-  claim if succeeds and @held is none and action is :go(toward) {
-    result.held is none and is_danced(room.bar[@beat % 7], @pose, toward, result.pose)
-  }
+  // Every legal action is accepted, and no other. It spends one beat on the move that's demanded.
+  claim succeeds == @may(room, action)
+  claim if succeeds { @becomes(room, action, result) }
 
   // She can take a hand exactly when it's offered.
   claim if @held is none and action is :take_hand { succeeds == (@offered_hand(room) is not none) }
@@ -62,6 +103,9 @@ pub fn Guest.after(self, room: Room, action: Action) -> Guest {
       and result.held
         == if result.beat % room.couples[held.couple].figure.beats == 0 { none } else { some(held) }
   }
+
+  // She never sets foot on the open floor alone.
+  claim if succeeds and carrier is none { not room.floor.is_open_along(@path_to(result)) }
 
   // Nothing trips her on the way, whether she's carried or not.
   claim if succeeds and @is_in_good_hands(room) {

@@ -54,6 +54,10 @@ pub spec fn Floor.has_space_along(self, path: Path) -> Bool {
   @has_space_at(path.middle()) and @has_space_at(path.to)
 }
 
+pub spec fn Floor.is_open_along(self, path: Path) -> Bool {
+  @ground_at(path.middle()) is :open_floor or @ground_at(path.to) is :open_floor
+}
+
 pub fn Floor.is_solid(self, tile: Tile) -> Bool {
   claim result != @has_space_at(tile.spot())
 

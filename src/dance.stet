@@ -8,9 +8,19 @@ pub type Guest { pub readonly pose: Pose, pub readonly beat: Size, pub readonly 
 
 pub type Action = go(Direction) | take_hand
 
-pub fn Guest.new(room: Room) -> Guest { Guest { pose: room.entrance, beat: 0 } }
+pub fn Guest.new(room: Room) -> Guest {
+  claim result.pose == room.entrance and result.beat == 0 and result.held is none
+
+  Guest { pose: room.entrance, beat: 0 }
+}
+
+pub spec fn Guest.is_at_goal(self, room: Room) -> Bool {
+  @held is none and room.floor.ground_at(@pose.tile.spot()) is :goal
+}
 
 pub fn Guest.has_arrived(self, room: Room) -> Bool {
+  claim result == @is_at_goal(room)
+
   @held is none and room.floor.ground(@pose.tile) is :goal
 }
 

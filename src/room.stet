@@ -37,6 +37,10 @@ pub fn Room.next_footwork(self, beat: Int) -> Footwork { @bar[beat.floor_mod(bea
 
 // Returns the figure of each couple, and then the chaperone's.
 pub fn Room.dancers(self) -> List<Figure> {
+  claim result.size == @couples.size + if @chaperone is none { 0 } else { 1 }
+  claim every index, couple in @couples { result[index] == couple.figure }
+  claim if @chaperone is some(chaperone) { result[@couples.size] == chaperone }
+
   var all = @couples.map(couple => couple.figure)
   if @chaperone is some(chaperone) { all.push(chaperone) }
   all

@@ -2,12 +2,22 @@
 import ./dance { Action, Guest }
 import ./hand { Hand }
 import ./pose { Pose }
-import ./rehearsal { rehearse }
+import ./rehearsal { has_orderly_dancers, has_safe_entrance, rehearse }
 import ./room { Room }
 
 // A room that passed its rehearsal, with a route across it. The game can be played in nothing else.
 pub type Ballroom { pub readonly room: Room, pub readonly route: List<Action> }
+  claim has_safe_entrance(@room) and has_orderly_dancers(@room)
   claim crosses(@room, @route)
+  claim leads_across(@room, Guest.new(@room), @route)
+
+// By the rules, she can dance the whole route, and it's over just as she arrives.
+spec fn leads_across(room: Room, guest: Guest, route: [Action]) -> Bool {
+  if route.is_empty() { return guest.is_at_goal(room) }
+  not guest.is_at_goal(room) and guest.may(room, route[0]) and any next: Guest {
+    guest.becomes(room, route[0], next) and leads_across(room, next, route[1..])
+  }
+}
 
 pub data NoRoute {}
 
@@ -21,8 +31,14 @@ pub fn Ballroom.new(take room: Room) -> Ballroom {
 // Dances the route from the entrance, by the same rules as the player, whose crossing is over as
 // soon as she arrives.
 pub fn crosses(room: Room, route: [Action]) -> Bool {
+  claim if result { leads_across(room, Guest.new(room), route) }
+
   var guest = Guest.new(room)
-  for action in route {
+  for at, action in route {
+    invariant if leads_across(room, guest, route[at..]) {
+      leads_across(room, Guest.new(room), route)
+    }
+
     if guest.has_arrived(room) { return false }
     guest = guest.after(room, action) catch _ { return false }
   }

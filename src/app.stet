@@ -12,6 +12,10 @@ pub type App {
   // The player's shortest crossing of each room this evening, by its place in `errands`.
   pub readonly best_beats: Map<Size, Int> = Map(),
 }
+  // The room that's being danced is one that passed its checks.
+  claim @current < @errands.size and @crossing.room == @errands[@current].ballroom.room
+  // Nothing else spends a beat, or moves her.
+  claim every method except [begin, go_on, play, take_back] { @crossing == old @crossing }
 
 pub fn App.new(take errands: List<Errand>) -> App {
   crossing = Crossing.new(errands[0].ballroom)
@@ -23,6 +27,8 @@ pub fn App.errand(self) -> read Errand { @errands[@current] }
 pub fn App.is_in_last_room(self) -> Bool { @current + 1 == @errands.size }
 
 pub fn App.begin(edit self, errand: Size) {
+  claim @current == errand and @crossing.is_at_entrance()
+
   @is_at_programme = false
   @current = errand
   @crossing = Crossing.new(@errands[errand].ballroom)
@@ -30,6 +36,8 @@ pub fn App.begin(edit self, errand: Size) {
 }
 
 pub fn App.play(edit self, action: Action) {
+  claim (old @crossing).plays_to(action, @crossing)
+
   @crossing.play(action)
   @hint = none
   if @crossing.is_delivered() {
@@ -39,6 +47,8 @@ pub fn App.play(edit self, action: Action) {
 }
 
 pub fn App.take_back(edit self) {
+  claim (old @crossing).takes_back_to(@crossing)
+
   @crossing.take_back()
   @hint = none
 }

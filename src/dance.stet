@@ -84,8 +84,18 @@ pub spec fn Guest.is_in_good_hands(self, room: Room) -> Bool {
   every later in @beat..@beat + beats - @beat % beats { held.is_clear(room, later) }
 }
 
-pub spec fn Guest.path_to(self, next: Guest) -> Path {
+spec fn Guest.path_to(self, next: Guest) -> Path {
   Path { from: @pose.tile.spot(), to: next.pose.tile.spot() }
+}
+
+// She meets no wall, pillar, dancer or gaze, apart from a couple that she keeps beside.
+pub spec fn Guest.has_clear_way_to(self, room: Room, next: Guest) -> Bool {
+  path = @path_to(next)
+  room.is_clear(path, @beat, none) or any hand: Hand {
+    hand.is_at(room, @beat, path.from)
+      and hand.is_at(room, @beat + 1, path.to)
+      and room.is_clear(path, @beat, hand.couple)
+  }
 }
 
 pub spec fn Guest.has_space(self, room: Room) -> Bool {
@@ -119,7 +129,7 @@ pub fn Guest.after(self, room: Room, action: Action) -> Guest {
 
   // Nothing trips her on the way, whether she's carried or not.
   claim if succeeds and @is_in_good_hands(room) {
-    room.is_clear(@path_to(result), @beat, carrier?.couple)
+    room.is_clear(@path_to(result), @beat, carrier?.couple) and @has_clear_way_to(room, result)
   }
 
   // No beat leaves her in a wall, a pillar or a dancer.

@@ -17,6 +17,14 @@ test "a lead who isn't gallant offers nothing" {
   expect within_reach(room, entrance, 2) == [from_west] and offered(room, entrance, 2) is none
 }
 
+test "if two leads could offer a hand, the one who is listed first does" {
+  (east, south) = (couple(at(1, 0, :north), "v^"), couple(at(0, 1, :north), "v^"))
+  room = empty_room("..\n..")
+  expect offered(Room { ..room, couples: [east, south] }, entrance, 0) == from_west
+  expect offered(Room { ..room, couples: [south, east] }, entrance, 0)
+    == Hand { couple: 0, side: :north }
+}
+
 test "no hand is offered if she'd be swung into a wall" {
   north_of_couple = Tile { column: 1, row: 0 }
   expect within_reach(ferry_room(), north_of_couple, 3) == [Hand { couple: 0, side: :north }]

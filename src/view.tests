@@ -1,7 +1,11 @@
 // A Session runs the view with no terminal.
+import random
+import ./dance { Action }
 import ./floor { Floor }
 import ./helpers { ferry_room }
+import ./model
 import ./programme { Errand }
+import ./room { Room }
 import ./route { Ballroom }
 
 const errands = programme.errands()
@@ -31,6 +35,11 @@ test "a misstep is explained, and can be undone" {
   expect screen_after("w").contains("You broke step: a glide goes only the way that you face")
   expect screen_after("d ").contains("You broke step: nobody was offering a hand")
   expect screen_after(each("d u", "dw\x7f", "dwsrd")) == screen_after("d")
+}
+
+test "the open floor and the chaperone each have their own words" {
+  expect screen_after("ddd", 3).contains("You broke step: nobody crosses the open floor alone")
+  expect screen_after("ddwdwddd", 6).contains("You broke step: the chaperone spots the note")
 }
 
 test "a hint lasts until the next key" {
@@ -130,5 +139,62 @@ test "any keys can be pressed on a screen of any size" (
     _ = render(edit session, edit app)
     if session.has_quit() { return }
     expect app.crossing.guest.beat <= before + 1
+  }
+}
+
+table keys_for(action: Action) -> [Str; 2] {
+  :go(:north) => ["w", "\x1b[A"]
+  :go(:east)  => ["d", "\x1b[C"]
+  :go(:south) => ["s", "\x1b[B"]
+  :go(:west)  => ["a", "\x1b[D"]
+  :take_hand  => [" ", " "]
+}
+
+// `trail` is where she has been after each beat so far.
+type Expected { trail: List<model.State>, is_stopped: Bool = false }
+
+// Chooses a key, mostly one that's legal, and does to the model what that key should do.
+fn Expected.press(edit self, room: Room, edit rng: random.Rng) -> Text {
+  now = @trail[@trail.size - 1]
+  legal = model.choices(room, now).map(((action, _)) => action)
+  match rng.below(40) {
+    0 => {
+      self = Expected { trail: @trail[..1] }
+      "r"
+    }
+    1..=3 => ["h", "x", "1", "\t", "pdu \r", "pp"][rng.below(6)]
+    4..=13 => {
+      if not @is_stopped and @trail.size > 1 { _ = @trail.pop() }
+      @is_stopped = false
+      ["u", "\x7f"][rng.below(2)]
+    }
+    else => {
+      any_action = model.actions[rng.below(5)]
+      action = if rng.chance(0.1) { any_action } else { rng.choice(legal) else any_action }
+      if not @is_stopped and not model.has_arrived(room, now) {
+        @is_stopped = not legal.has(action)
+        if not @is_stopped { @trail.push(model.after(room, now, action)) }
+      }
+
+      keys_for(action)[rng.below(2)]
+    }
+  }
+}
+
+test "the keys move her as the model does, from any beat of any room's route" (seed: u32) {
+  var app = App.new(errands), session = ui.Session.new((80, 24)), rng = random.new(seed)
+  app.begin(rng.below(errands.size))
+  ballroom = copy app.errand().ballroom
+  var expected = Expected { trail: [model.state_of(app.crossing.guest)] }
+  for beat, action in ballroom.route[..rng.between(0, ballroom.route.size)] {
+    session.send_keys(keys_for(action)[0])
+    expected.trail.push(model.after(ballroom.room, expected.trail[beat], action))
+  }
+
+  for _ in 0..40 {
+    session.send_keys(expected.press(ballroom.room, edit rng))
+    _ = render(edit session, edit app)
+    expect model.state_of(app.crossing.guest) == expected.trail.last()
+    expect (app.crossing.misstep is not none) == expected.is_stopped
   }
 }

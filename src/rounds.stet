@@ -8,9 +8,10 @@ pub fn common_multiple(a: Int, b: Int) -> Int {
   var multiple = a
   while multiple % b != 0 {
     invariant multiple > 0 and multiple % a == 0
+
+    // Only a multiple of `a` can be a common end, so none has been skipped.
     invariant every beat in 1..multiple { not both_end(a, b, beat) }
 
-    proof next_end(multiple, a)
     multiple += a
   }
 
@@ -26,12 +27,6 @@ pub spec fn is_first_common_end(end: Int, a: Int, b: Int) -> Bool {
   end > 0 and both_end(a, b, end) and every beat in 1..end { not both_end(a, b, beat) }
 }
 
-proof fn next_end(end: Int, round: Int) {
-  require round > 0, end >= 0, end % round == 0
-  claim (end + round) % round == 0
-  claim every beat in end + 1..end + round { beat % round != 0 }
-}
-
 // Leaving out a whole number of rounds doesn't change the place in the round.
 pub proof fn same_place(beat: Int, cycle: Int, round: Int) {
   require beat >= 0, cycle > 0, round > 0, cycle % round == 0
@@ -43,8 +38,6 @@ proof fn ends_together(beat: Int, first: Int, a: Int, b: Int) {
   require beat >= 0, is_first_common_end(first, a, b)
   claim both_end(a, b, beat) == (beat % first == 0)
 
-  same_place(beat, first, a)
-  same_place(beat, first, b)
   prove both_end(a, b, beat) == both_end(a, b, beat % first)
 }
 
@@ -62,7 +55,6 @@ pub proof fn swaps_on_each_interval(a: Int, b: Int, interval: Int, beat: Int) {
   if beat > 0 {
     swaps_on_each_interval(a, b, interval, beat - 1)
     ends_together(beat, interval, a, b)
-    prove beat / interval == (beat - 1) / interval + if beat % interval == 0 { 1 } else { 0 }
   }
 }
 

@@ -28,17 +28,29 @@ Couples repeat the figures that are spelled out beside the floor. Stand next to 
 | q | Quits |
 
 ## What's proved
-- Every figure is in its starting pose after exactly its stated number of beats, and at no beat in between. A figure that doesn't fit is refused as it's made.
-- A hand is offered only if, after each beat of the next whole figure, your place beside the couple has no wall, pillar or dancer in it.
-- A hand that you take carries you beside its couple, whichever dance key you press, and lets go exactly when its figure ends.
-- A move spends exactly one beat, or else leaves you where you were. On your own, it's the step that the beat demands.
-- No beat leaves you in a wall, a pillar or another dancer, whatever you have taken back.
+These hold in any room and on any beat. They're about calls that return: it isn't proved that the game never panics or hangs.
+
+- **Figures.** Every figure is in its starting pose after exactly its stated number of beats, and at no beat in between.
+- **Partners.** Two couples that change partners do so each time that their figures end together, and at no other time.
+- **Offers.** A hand is offered exactly when you're beside a lead marked `+`, holding no hand, and the next whole figure is clear. Clear means that you'd meet no wall, pillar, other dancer or gaze, counting the middle of each glide and passing through someone.
+- **Rides.** A hand that you take carries you beside its couple, whichever dance key you press, and lets go exactly when its figure ends. Every beat of the ride is clear.
+- **Your own steps.** A step is accepted exactly when it's the one that the beat demands, is clear, and keeps off the open floor. It spends one beat. Any other leaves you where you were, and stops the dance.
+- **Taking back.** It restores the crossing just as it was before the last move or misstep. Restarting puts you on the entrance, and hints and opening or closing the programme don't move you.
+- **Where you stand.** You're never in a wall, a pillar, another dancer or the chaperone's gaze, from the entrance on, whatever you have taken back.
+
+The proofs start from a room's floor and moves, once they've been read, and stop at the actions that the keys call in src/app.stet.
 
 ## What's checked as it runs
-Before any room is offered, a route is searched for and then danced by the game's own rules. It's proved that a crossing can't begin in a room that skipped this check.
+Each room is checked at start-up, and the game doesn't start if one fails. It's proved that the room you're dancing in has passed both checks, and that passing means what's said here:
+
+- **A rehearsal.** The entrance is parquet, with nobody on it or watching it. However long the band plays, no dancer meets a wall, a pillar or another dancer.
+- **A route.** One is searched for, and then danced from the entrance to the `♥` by the rules above.
 
 ## What's only tested
-- Collisions in the middle of a beat, and the chaperone's gaze. Both also count against an offer.
-- That a hand is offered whenever it should be, which is compared with a plain model on every tile and beat of every room.
-- That legal steps are accepted, the open floor, changing partners, and that the dancers keep clear of each other and of the entrance.
-- That routes and hints are the shortest, taking back, the keys and the screen.
+Many of these are compared with a plain model of the rules, in src/model.tests, which shares no code with the game.
+
+- That a good figure or room is accepted, and that a change of partners has to name two of the room's couples.
+- That routes are the shortest, and that hints are right. They're compared with the model on random detours and dead ends, from every beat of each room's route, and in random rooms.
+- Which lead offers if two could, and the reason that's given for a misstep. Offers and actions are compared with the model on every tile and beat of the seven rooms, and in random rooms.
+- Reading the floor plans and the figures' notation.
+- Which key calls which action, the best crossings, and all that's on the screen.

@@ -19,6 +19,18 @@ test "q quits, and the terminal is put back" {
   expect Stdout.out.contains("[1 glide]")
 }
 
+test "Esc opens the programme, even if the next key is close behind it" {
+  run_as_written()
+  Stdin.after(1s, "\r")
+  Stdin.after(2s, "\x1b")
+  Stdin.after(2s + 20ms, "3")
+  Stdin.after(3s, "q")
+
+  var app = App.new(programme.errands())
+  expect run_on_screen(edit app) == :quit
+  expect app.errand().title == "The Orangery"
+}
+
 test "Ctrl-C isn't a success" {
   run_as_written()
   Stdin.after(1s, "\x03")

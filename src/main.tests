@@ -1,4 +1,5 @@
 // These tests run the real main on a fake terminal. Time is simulated, so waiting takes no time.
+import random
 import sockets { FakeSignals }
 import system { FakeEnv, FakeLog, FakeStdin, FakeStdout }
 import unix { FakeTerminal }
@@ -29,6 +30,27 @@ test "Esc opens the programme, even if the next key is close behind it" {
   var app = App.new(programme.errands())
   expect run_on_screen(edit app) == :quit
   expect app.errand().title == "The Orangery"
+}
+
+const keys: List<Text> =
+  ["\x1b", "\r", "\x7f", "\x1b[A", "\x1b[C"] + "wasd urhp137".chars.map(letter => "{letter}")
+
+test "keys do the same however quickly they're typed" (seed: u32) {
+  run_as_written()
+  var app = App.new(programme.errands()), rng = random.new(seed)
+  var expected = copy app, session = ui.Session.new((80, 24)), time = 1s
+  for _ in 0..30 {
+    key = keys[rng.below(keys.size)]
+    time += [0ms, 20ms, 1s][rng.below(3)]
+    Stdin.after(time, key)
+    session.send_keys(key)
+    _ = session.render((edit provider) => with ui.View = edit provider { view.show(edit expected) })
+  }
+
+  Stdin.after(time + 1s, "q")
+  expect run_on_screen(edit app) == :quit
+  expect app.current == expected.current and app.crossing.guest == expected.crossing.guest
+  expect app == expected
 }
 
 test "Ctrl-C isn't a success" {

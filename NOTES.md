@@ -15,6 +15,7 @@
 ## Other rules
 - A dance key that the beat doesn't allow breaks step, and so does Space when no hand is offered. The dance then stops as it was before that key, until it's taken back or the room is restarted.
 - Keys that aren't dance keys spend no beat. Hints and taking back are free.
+- Keys do the same however quickly they're typed. So Alt with a key, which a terminal sends as Esc and that key, counts as those two.
 - She can't sit out a beat, but she can take a hand on any kind of beat.
 - Two dancers collide if they need the same tile in a beat, counting the middle of a glide, or pass through each other. She may follow onto a tile that's being left.
 - While she's carried, she stays on the same side of the couple (its north, say) and faces as it does. Any dance key spends one beat, and the bar keeps counting.

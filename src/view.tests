@@ -37,6 +37,10 @@ test "a misstep is explained, and can be undone" {
   expect screen_after(each("d u", "dw\x7f", "dwsrd")) == screen_after("d")
 }
 
+test "Backspace takes back a beat on a terminal that sends it as Ctrl-H" {
+  expect screen_after("dw\x08").contains("1 beat danced")
+}
+
 test "the open floor and the chaperone each have their own words" {
   expect screen_after("ddd", 3).contains("You broke step: nobody crosses the open floor alone")
   expect screen_after("ddwdwddd", 6).contains("You broke step: the chaperone spots the note")

@@ -41,6 +41,25 @@ test "Backspace takes back a beat on a terminal that sends it as Ctrl-H" {
   expect screen_after("dw\x08").contains("1 beat danced")
 }
 
+// README.md's keys that have more than one name, or that terminals send in more than one way.
+const same_keys: List<List<Text>> = [
+  ["w", "\x1b[A", "\x1bOA"],
+  ["s", "\x1b[B", "\x1bOB"],
+  ["d", "\x1b[C", "\x1bOC"],
+  ["a", "\x1b[D", "\x1bOD"],
+  ["u", "\x7f", "\x08"],
+  ["p", "\x1b"],
+]
+
+test "every form of a key does the same, on every kind of screen" {
+  (before, number) =
+    each(("d", 1), ("dw ", 1), ("dh", 1), ("dp", 1), (anteroom_route, 1), ("dwsssd ", 3))
+  for forms in same_keys {
+    expected = screen_after("{before}{forms[0]}", number)
+    for form in forms { expect screen_after("{before}{form}", number) == expected }
+  }
+}
+
 test "the open floor and the chaperone each have their own words" {
   expect screen_after("ddd", 3).contains("You broke step: nobody crosses the open floor alone")
   expect screen_after("ddwdwddd", 6).contains("You broke step: the chaperone spots the note")

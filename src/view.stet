@@ -77,11 +77,16 @@ fn ballroom_keys(edit app: App) {
   }
 
   if ui.is_pressed(:char(' '), help: "take a hand") { app.play(:take_hand) }
-  if ui.is_pressed(:char('u'), help: "undo") or ui.is_pressed(:backspace) { app.take_back() }
+  if ui.is_pressed(:char('u'), help: "undo") or is_backspace_pressed() { app.take_back() }
   if ui.is_pressed(:char('r'), help: "restart") { app.begin(app.current) }
   if ui.is_pressed(:char('h'), help: "hint") { app.ask_for_hint() }
   if ui.is_pressed(:char('p'), help: "programme") or ui.is_pressed(:escape) { app.open_programme() }
   if app.crossing.is_delivered() and ui.is_pressed(:enter) { app.go_on() }
+}
+
+// Some terminals send Backspace as Ctrl-H.
+fn is_backspace_pressed() -> Bool {
+  ui.is_pressed(:backspace) or ui.is_pressed(:char('h'), mods: :ctrl)
 }
 
 fn ballroom_screen(app: App) {

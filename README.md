@@ -36,6 +36,7 @@ These hold in any room and on any beat. They're about calls that return: it isn'
 - **Rides.** A hand that you take carries you beside its couple, whichever dance key you press, and lets go exactly when its figure ends. Every beat of the ride is clear.
 - **Your own steps.** A step is accepted exactly when it's the one that the beat demands, is clear, and keeps off the open floor. It spends one beat. Any other leaves you where you were, and stops the dance.
 - **Taking back.** It restores the crossing just as it was before the last move or misstep. Restarting puts you on the entrance, and hints and opening or closing the programme don't move you.
+- **Going on.** It puts you on the next room's entrance, or after the last room opens the programme.
 - **Where you stand.** You're never in a wall, a pillar, another dancer or the chaperone's gaze, from the entrance on, whatever you have taken back.
 
 The proofs start from a room's floor and moves, once they've been read, and stop at the actions that the keys call in src/app.stet.

@@ -18,6 +18,8 @@ pub type App {
   claim every method except [begin, go_on, play, take_back] { @crossing == old @crossing }
 
 pub fn App.new(take errands: List<Errand>) -> App {
+  claim result.errands == errands and result.current == 0 and result.crossing.is_at_entrance()
+
   crossing = Crossing.new(errands[0].ballroom)
   App { errands, crossing }
 }
@@ -56,6 +58,13 @@ pub fn App.take_back(edit self) {
 pub fn App.ask_for_hint(edit self) { @hint = @crossing.hint() }
 
 pub fn App.go_on(edit self) {
+  // It begins the next room. After the last, it opens the programme and leaves her where she is.
+  claim if old @current + 1 < @errands.size {
+    @current == old @current + 1 and @crossing.is_at_entrance()
+  } else {
+    @is_at_programme and @current == old @current and @crossing == old @crossing
+  }
+
   if @is_in_last_room() { @open_programme() } else { @begin(@current + 1) }
 }
 

@@ -103,6 +103,15 @@ pub spec fn Guest.has_space(self, room: Room) -> Bool {
 }
 
 pub fn Guest.offered_hand(self, room: Room) -> Hand? {
+  // She's offered a hand exactly when she holds none and one is due.
+  claim if result is some(offer) {
+    @held is none and offer.is_due(room, @pose.tile.spot(), @beat)
+  }
+
+  claim if result is none and @held is none {
+    every hand: Hand { not hand.is_due(room, @pose.tile.spot(), @beat) }
+  }
+
   if @held is none { hand.offered(room, @pose.tile, @beat) } else { none }
 }
 
@@ -145,6 +154,8 @@ pub fn Guest.after(self, room: Room, action: Action) -> Guest {
 }
 
 pub fn Guest.can(self, room: Room, action: Action) -> Bool {
+  claim result == @may(room, action)
+
   _ = @after(room, action) catch _ { return false }
   true
 }

@@ -40,7 +40,14 @@ pub fn Hand.pose_at(self, room: Room, beat: Int) -> Pose {
 }
 
 // Returns where she's set down, which is beside the figure's starting pose.
-pub fn Hand.last_tile(self, room: Room) -> Tile { @pose_at(room, 0).tile }
+pub fn Hand.last_tile(self, room: Room) -> Tile {
+  // That's where she is whenever its figure ends.
+  claim every beat: Size {
+    if beat % room.couples[@couple].figure.beats == 0 { @is_at(room, beat, result.spot()) }
+  }
+
+  @pose_at(room, 0).tile
+}
 
 fn Hand.next_stride(self, room: Room, beat: Int) -> Stride {
   room.couples[@couple].figure.next_stride(beat).shifted(@side)

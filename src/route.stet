@@ -22,6 +22,8 @@ spec fn leads_across(room: Room, guest: Guest, route: [Action]) -> Bool {
 pub data NoRoute {}
 
 pub fn Ballroom.new(take room: Room) -> Ballroom {
+  claim if succeeds { result.room == room }
+
   rehearse(room)
   route = shortest(room, Guest.new(room)) else fail NoRoute {}
   if not crosses(room, route) { panic("the search found a route that can't be danced") }

@@ -53,5 +53,6 @@ Many of these are compared with a plain model of the rules, in src/model.tests, 
 - That a good figure or room is accepted, and that a change of partners has to name two of the room's couples.
 - That routes are the shortest, and that hints are right. They're compared with the model on random detours and dead ends, from every beat of each room's route, and in random rooms.
 - Which lead offers if two could, and the reason that's given for a misstep. Offers and actions are compared with the model on every tile and beat of the seven rooms, and in random rooms.
+- The marks for your choices, the gaze and the end of a ride. They're compared with the model on random detours in the seven rooms.
 - Reading the floor plans and the figures' notation.
-- Which key calls which action, the best crossings, and all that's on the screen.
+- Which key calls which action, the best crossings, and the rest of the screen.

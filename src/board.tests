@@ -1,4 +1,7 @@
+import random
 import ./helpers { actions, empty_room, ferry_room, uneven_bar, watched_room }
+import ./model { Spot, State }
+import ./programme
 import ./route { Ballroom }
 
 fn drawn(room: Room, letters: Str) -> List<Text> {
@@ -28,4 +31,81 @@ test "the gaze that's drawn is that of the coming beat" {
   room = watched_room("....\n..*.")
   expect drawn(room, "")[0] == " @►          òó"
   expect drawn(room, "s")[0] == "   !   !   ! òó"
+}
+
+const errands = programme.errands()
+
+// Returns the tiles that have one of these symbols in that cell of theirs.
+fn marked(frame: Frame, cell: (Int, Int), symbols: Str) -> Set<Spot> {
+  var found = Set<Spot>()
+  for row, line in frame.text().lines() {
+    for column, symbol in line.char_list() {
+      if (column % 4, row % 2) == cell and symbols.contains("{symbol}") {
+        found.add((column / 4, row / 2))
+      }
+    }
+  }
+
+  found
+}
+
+fn is_inside(room: Room, spot: Spot) -> Bool {
+  0 <= spot.0 < room.floor.rows[0].size and 0 <= spot.1 < room.floor.rows.size
+}
+
+fn expect_choices_marked(frame: Frame, room: Room, now: State) {
+  var safe = Set<Spot>(), breaking = Set<Spot>()
+  for direction in Direction.all {
+    var target = model.toward(now.spot, direction)
+    if room.bar[now.beat % 7] is :glide { target = model.toward(target, direction) }
+    if now.held is not none or not is_inside(room, target) { continue }
+
+    _ = model.after(room, now, :go(direction)) catch broke {
+      if broke.missteps != [:wrong_step] { breaking.add(target) }
+      continue
+    }
+
+    safe.add(target)
+  }
+
+  expect marked(frame, (1, 1), "o▲►▼◄") == safe and marked(frame, (1, 1), "×") == breaking
+}
+
+// Whoever stands on a tile hides the gaze there.
+fn expect_gaze_marked(frame: Frame, room: Room, now: State) {
+  var taken = [now.spot] + room.couples.map(couple => model.spot(couple.figure, now.beat))
+  if room.chaperone is some(chaperone) { taken.push(model.spot(chaperone, now.beat)) }
+
+  seen = helpers.tiles(room)
+    .map(tile => (tile.column, tile.row))
+    .filter(spot => model.is_watched(room, spot, now.beat + 1) and not taken.has(spot))
+  expect marked(frame, (3, 0), "!") == Set.of(seen)
+}
+
+fn expect_ride_marked(frame: Frame, room: Room, now: State) {
+  var last = model.after(room, now, :take_hand) catch _ { now }
+  while last.held is not none { last = model.after(room, last, :take_hand) }
+
+  expect marked(frame, (0, 1), "◎").keys() == if last.spot == now.spot { [] } else { [last.spot] }
+}
+
+test "the marks tell the truth, on detours from any beat of every room's route" (seed: u32) {
+  var rng = random.new(seed)
+  for errand in errands {
+    (room, route) = (errand.ballroom.room, errand.ballroom.route)
+    var crossing = Crossing.new(errand.ballroom)
+    for action in route[..rng.below(route.size)] { crossing.play(action) }
+
+    for _ in 0..20 {
+      if crossing.is_delivered() { break }
+      (frame, now) = (picture(crossing), model.state_of(crossing.guest))
+      expect marked(frame, (1, 0), "@") == Set.of([now.spot])
+      expect_choices_marked(frame, room, now)
+      expect_gaze_marked(frame, room, now)
+      expect_ride_marked(frame, room, now)
+
+      (action, _) = rng.choice(model.choices(room, now)) else break
+      crossing.play(action)
+    }
+  }
 }

@@ -18,7 +18,7 @@ pub fn toward(from: Spot, direction: Direction) -> Spot {
   }
 }
 
-fn spot(figure: Figure, beat: Int) -> Spot {
+pub fn spot(figure: Figure, beat: Int) -> Spot {
   tile = figure.poses[beat % figure.beats].tile
   (tile.column, tile.row)
 }
@@ -37,7 +37,7 @@ fn is_floor(place: Room, target: Spot) -> Bool {
   ground(place, target) is :parquet | :open_floor | :goal
 }
 
-fn is_watched(place: Room, target: Spot, beat: Int) -> Bool {
+pub fn is_watched(place: Room, target: Spot, beat: Int) -> Bool {
   chaperone = place.chaperone else return false
   var looking = spot(chaperone, beat)
   loop {

@@ -216,7 +216,7 @@ test "the keys move her as the model does, from any beat of any room's route" (s
 
   for _ in 0..40 {
     session.send_keys(expected.press(ballroom.room, edit rng))
-    _ = render(edit session, edit app)
+    expect not render(edit session, edit app).contains("…")  // Nothing is cut off at 80 by 24.
     expect model.state_of(app.crossing.guest) == expected.trail.last()
     expect (app.crossing.misstep is not none) == expected.is_stopped
   }

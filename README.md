@@ -32,7 +32,7 @@ These hold in any room and on any beat. They're about calls that return: it isn'
 
 - **Figures.** Every figure is in its starting pose after exactly its stated number of beats, and at no beat in between.
 - **Partners.** Two couples that change partners do so each time that their figures end together, and at no other time.
-- **Offers.** A hand is offered exactly when you're beside a lead marked `+`, holding no hand, and the next whole figure is clear. Clear means that you'd meet no wall, pillar, other dancer or gaze, counting the middle of each glide and passing through someone.
+- **Offers.** A hand is offered exactly when you're beside a lead marked `+`, holding no hand, and the next whole figure is clear. Clear means that you'd meet no wall, pillar, other dancer or gaze, counting the middle of each glide and passing through someone. If two leads could offer, the one who is listed first does.
 - **Rides.** A hand that you take carries you beside its couple, whichever dance key you press, and lets go exactly when its figure ends. Every beat of the ride is clear.
 - **Your own steps.** A step is accepted exactly when it's the one that the beat demands, is clear, and keeps off the open floor. It spends one beat. Any other leaves you where you were, and stops the dance.
 - **Taking back.** It restores the crossing just as it was before the last move or misstep. Restarting puts you on the entrance, and hints and opening or closing the programme don't move you.
@@ -52,7 +52,7 @@ Many of these are compared with a plain model of the rules, in src/model.tests, 
 
 - That a good figure or room is accepted, and that a change of partners has to name two of the room's couples.
 - That routes are the shortest, and that hints are right. They're compared with the model on random detours and dead ends, from every beat of each room's route, and in random rooms.
-- Which lead offers if two could, and the reason that's given for a misstep. Offers and actions are compared with the model on every tile and beat of the seven rooms, and in random rooms.
+- The reason that's given for a misstep. Offers and actions are compared with the model on every tile and beat of the seven rooms, and in random rooms.
 - The marks for your choices, the gaze and the end of a ride. They're compared with the model on random detours in the seven rooms.
 - Reading the floor plans and the figures' notation.
 - Which key calls which action, the best crossings, and the rest of the screen.

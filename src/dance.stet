@@ -71,9 +71,15 @@ pub spec fn Guest.becomes(self, room: Room, action: Action, next: Guest) -> Bool
   match action {
     :go(toward) => next.held is none and is_danced(room.bar[@beat % 7], @pose, toward, next.pose)
     :take_hand => any hand: Hand {
-      hand.is_due(room, @pose.tile.spot(), @beat) and next.was_carried_by(room, hand)
+      hand.is_first_due(room, @pose.tile.spot(), @beat) and next.was_carried_by(room, hand)
     }
   }
+}
+
+// An action can go only one way.
+pub proof fn has_one_outcome(room: Room, guest: Guest, action: Action, one: Guest, other: Guest) {
+  require guest.becomes(room, action, one), guest.becomes(room, action, other)
+  claim one == other
 }
 
 // If she holds a hand, she's beside its couple, and the way is clear until its figure ends.
@@ -105,7 +111,7 @@ pub spec fn Guest.has_space(self, room: Room) -> Bool {
 pub fn Guest.offered_hand(self, room: Room) -> Hand? {
   // She's offered a hand exactly when she holds none and one is due.
   claim if result is some(offer) {
-    @held is none and offer.is_due(room, @pose.tile.spot(), @beat)
+    @held is none and offer.is_first_due(room, @pose.tile.spot(), @beat)
   }
 
   claim if result is none and @held is none {

@@ -31,6 +31,13 @@ pub spec fn Hand.is_due(self, room: Room, spot: Spot, beat: Int) -> Bool {
     and @has_clear_figure(room, beat)
 }
 
+// If two hands are due, it's the couple that is listed first that offers.
+pub spec fn Hand.is_first_due(self, room: Room, spot: Spot, beat: Int) -> Bool {
+  @is_due(room, spot, beat) and every other: Hand {
+    if other.is_due(room, spot, beat) { @couple <= other.couple }
+  }
+}
+
 pub fn Hand.pose_at(self, room: Room, beat: Int) -> Pose {
   claim @is_at(room, beat, result.tile.spot())
   claim result.facing == room.couples[@couple].figure.facing_at(beat)
@@ -73,6 +80,9 @@ pub fn Hand.first_hazard(self, room: Room, beat: Int) -> Misstep? {
 // Returns the hand of each couple that's next to the tile, whether or not it's offered.
 pub fn within_reach(room: Room, tile: Tile, beat: Int) -> List<Hand> {
   claim every hand: Hand { result.has(hand) == hand.is_at(room, beat, tile.spot()) }
+  claim every later, hand in result {
+    every earlier in 0..later { result[earlier].couple <= hand.couple }
+  }
 
   var hands = List<Hand>()
   for couple in 0..room.couples.size {
@@ -87,7 +97,7 @@ pub fn within_reach(room: Room, tile: Tile, beat: Int) -> List<Hand> {
 
 pub fn offered(room: Room, tile: Tile, beat: Int) -> Hand? {
   // A hand is offered only when the next whole figure is clear, and one always is if it's due.
-  claim if result is some(hand) { hand.is_due(room, tile.spot(), beat) }
+  claim if result is some(hand) { hand.is_first_due(room, tile.spot(), beat) }
   claim if result is none {
     every hand: Hand { not hand.is_due(room, tile.spot(), beat) }
   }

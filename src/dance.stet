@@ -8,6 +8,8 @@ pub type Guest { pub readonly pose: Pose, pub readonly beat: Size, pub readonly 
 
 pub type Action = go(Direction) | take_hand
 
+pub const all_actions: [Action; 5] = [:take_hand, :go(:north), :go(:east), :go(:south), :go(:west)]
+
 pub fn Guest.new(room: Room) -> Guest {
   claim result.pose == room.entrance and result.beat == 0 and result.held is none
 

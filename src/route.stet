@@ -1,5 +1,5 @@
 // Finds a way across a room, and checks each room for one before it's offered.
-import ./dance { Action, Guest }
+import ./dance { Action, Guest, all_actions }
 import ./hand { Hand }
 import ./pose { Pose }
 import ./rehearsal { has_orderly_dancers, has_safe_entrance, rehearse }
@@ -47,8 +47,6 @@ pub fn crosses(room: Room, route: [Action]) -> Bool {
 
   guest.has_arrived(room)
 }
-
-const all_actions: [Action; 5] = [:take_hand, :go(:north), :go(:east), :go(:south), :go(:west)]
 
 // `came_by` is the place of the visit before this one, and the action that led from it.
 type Visit { guest: Guest, came_by: (Size, Action)? }

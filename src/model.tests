@@ -28,7 +28,7 @@ fn swept(from: Spot, to: Spot) -> List<Spot> {
   if is_glide { [((from.0 + to.0) / 2, (from.1 + to.1) / 2), to] } else { [to] }
 }
 
-fn ground(place: Room, target: Spot) -> Ground {
+pub fn ground(place: Room, target: Spot) -> Ground {
   row = place.floor.rows.get(target.1) else return :wall
   row.get(target.0) else :wall
 }
@@ -245,4 +245,18 @@ pub fn Distances.new(place: Room) -> Distances {
 
     beats += 1
   }
+}
+
+// Follows every way that she can dance, for at most `limit` beats. It's for rooms whose cycle is
+// too long for Distances.
+pub fn fewest_beats(place: Room, limit: Int) -> Int? {
+  start = place.entrance
+  var states =
+    Set.of([State { spot: (start.tile.column, start.tile.row), facing: start.facing, beat: 0 }])
+  for beat in 0..=limit {
+    if states.any(now => has_arrived(place, now)) { return beat }
+    states = Set.of(states.keys().flat_map(now => choices(place, now).map(((_, next)) => next)))
+  }
+
+  none
 }

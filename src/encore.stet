@@ -1,0 +1,101 @@
+// Composes the encores. Rooms are drafted from an encore's number until one is good enough.
+import random
+import ./draft { Kind, draft }
+import ./fewest { fewest_beats, is_best_crossing }
+import ./programme { Errand }
+import ./rehearsal { rehearse }
+import ./room { Room }
+import ./route { Ballroom }
+
+pub const last_number = 999
+
+pub type Number = Int where 1 <= it <= last_number, "encores run from 1 to 999"
+
+const min_beats = 15
+const max_beats = 40
+
+// A hint at a dead end searches a room's whole period, so a longer one would keep the player
+// waiting.
+const max_period = 840
+
+const notes: List<Text> = [
+  "One more, and then I really must go.",
+  "The band has been bribed until dawn.",
+  "My aunt is asleep behind the palms.",
+  "I have lost a glove. Help me not to find it.",
+  "You were counting. I saw your lips move.",
+  "The carriage can wait.",
+  "Meet me on the terrace, on the seventh beat.",
+  "I have worn through my shoes. Ask me anyway.",
+  "My card is full, and every line is you.",
+  "They are putting out the candles. Stay.",
+  "Was that our song? They all are.",
+]
+
+table advice_for(kind: Kind) -> Str {
+  :plain      => "The couples are in your way. Read their figures, and time your crossing."
+  :escorted   => "Nobody crosses the open floor (~) alone. Take the hand of a lead marked +."
+  :chaperoned => "You need a hand, and it moves when the couples change partners. Keep out of the chaperone's gaze (!)."
+}
+
+fn kind_of(number: Number) -> Kind { Kind.all[(number - 1) % 3] }
+
+spec fn is_quicker(room: Room, than: Int) -> Bool {
+  any beats in 0..than { is_best_crossing(room, beats) }
+}
+
+// `best` is its best crossing, and the couples or the chaperone make that longer if they should.
+spec fn is_puzzle(number: Int, room: Room, best: Int) -> Bool {
+  15 <= best <= 40
+    and is_best_crossing(room, best)
+    and (number % 3 != 1 or is_quicker(Room { ..room, couples: [] }, best))
+    and (number % 3 != 0 or is_quicker(Room { ..room, chaperone: none }, best))
+}
+
+// It uses no port, so a number always gives the same encore.
+pub fn compose(number: Number) -> Errand uses nothing {
+  claim is_puzzle(number, result.ballroom.room, result.ballroom.route.size)
+
+  kind = kind_of(number)
+  var rng = random.new(number)
+  loop {
+    room = draft(edit rng, kind) catch _ { continue }
+    best = best_if_worthy(room, kind) else continue
+    ballroom = Ballroom.new(room) catch _ { panic("a room that was crossed has no route") }
+    if ballroom.route.size != best { panic("the two searches disagree") }
+    return Errand {
+      title: "Encore {number}",
+      advice: advice_for(kind),
+      note: notes[number % notes.size],
+      ballroom,
+    }
+  }
+}
+
+// Returns the beats of the best crossing, or none if the room won't do for an encore of this kind.
+fn best_if_worthy(room: Room, kind: Kind) -> Size? {
+  if room.couples.all(couple => couple.figure.beats == room.couples[0].figure.beats) { return none }
+  if room.period() > max_period or is_goal_danced_over(room) { return none }
+  rehearse(room) catch _ { return none }
+
+  best = try fewest_beats(room, max_beats)
+  if best < min_beats { return none }
+
+  // A change of partners that came after the delivery would be no part of the puzzle.
+  if room.exchange is some(exchange) and room.beats_between_changes(exchange) >= best {
+    return none
+  }
+
+  is_of_its_kind = match kind {
+    :plain => fewest_beats(Room { ..room, couples: [] }, best - 1) is not none
+    :escorted => true  // The draft has left no way around the open floor.
+    :chaperoned => fewest_beats(Room { ..room, chaperone: none }, best - 1) is not none
+  }
+
+  if is_of_its_kind { best } else { none }
+}
+
+// A dancer or a track would hide the ♥.
+fn is_goal_danced_over(room: Room) -> Bool {
+  room.dancers().any(dancer => dancer.poses.any(pose => room.floor.ground(pose.tile) is :goal))
+}

@@ -68,7 +68,7 @@ pub fn picture(crossing: Crossing) -> Frame {
   }
 
   board.draw_ground()
-  for index, couple in room.couples { board.draw_track(couple.figure, couple_color(index)) }
+  board.draw_tracks(room)
   board.draw_dancers(room, guest.beat)
   if crossing.is_dancing() {
     board.draw_ride(room, guest)
@@ -116,9 +116,15 @@ fn Board.draw_ground(edit self) {
   }
 }
 
-fn Board.draw_track(edit self, figure: Figure, color: Color) {
-  for pose in figure.poses { @mark(pose.tile, (1, 0), "•", color) }
-  @mark(figure.poses[0].tile, (1, 0), "◇", color)
+fn Board.draw_tracks(edit self, room: Room) {
+  for index, couple in room.couples {
+    for pose in couple.figure.poses { @mark(pose.tile, (1, 0), "•", couple_color(index)) }
+  }
+
+  // These come last, since one couple's track may cross the tile where another's ends.
+  for index, couple in room.couples {
+    @mark(couple.figure.poses[0].tile, (1, 0), "◇", couple_color(index))
+  }
 }
 
 fn Board.draw_dancers(edit self, room: Room, beat: Int) {

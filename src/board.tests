@@ -1,5 +1,5 @@
 import random
-import ./helpers { actions, empty_room, ferry_room, uneven_bar, watched_room }
+import ./helpers { actions, at, couple, empty_room, ferry_room, uneven_bar, watched_room }
 import ./model { Spot, State }
 import ./programme
 import ./route { Ballroom }
@@ -25,6 +25,15 @@ test "a couple is drawn with its track, its next move and where it would set her
     `    ~•  ~   ~•       •`,
     ` o .   ~   ~   ~   .   .`,
   ]
+}
+
+test "the end of a figure is marked even where another couple's track crosses it" {
+  room = Room {
+    ..empty_room("..*.\n....\n...."),
+    couples: [couple(at(2, 1, :north), "eswn"), couple(at(1, 1, :north), "<ew^")],
+  }
+
+  expect drawn(room, "e")[2] == "    +AB  ◇  +AB"
 }
 
 test "the gaze that's drawn is that of the coming beat" {

@@ -5,11 +5,16 @@ import screen_io { ScreenIo }
 import terminal
 import extra/term_ui as ui
 import ./app { App }
+import ./encore { Number }
 import ./programme
 import ./view
 
 // Waltz in Seven: carry a note across the ballroom without breaking step.
-data Options is cli.Cli {}
+data Options {
+  encore: Number?,  // start in encore N, from 1 to 999
+}
+
+Options is cli.Cli { encore as "--encore N" }
 
 // How long the program has to finish after a signal such as SIGTERM.
 const time_to_stop = 5s
@@ -30,8 +35,9 @@ fn run_on_screen(edit app: App) -> ui.Ending {
 }
 
 fn main() -> u8 {
-  _ = cli.read<Options>("waltz") catch e { return cli.report(e) }
+  options = cli.read<Options>("waltz") catch e { return cli.report(e) }
   var app = App.new(programme.errands())
+  if options.encore is some(number) { app.begin(:encore(number)) }
   ending = run_on_screen(edit app) catch e {
     return io.report(1, "waltz: can't use the terminal: {e}")
   }

@@ -70,3 +70,27 @@ test "it says so if there's no terminal" {
   Terminal.attached = false
   expect main() == 1 and Log.lines.any(line => line.contains("can't use the terminal"))
 }
+
+test "--encore starts on that floor" {
+  run_as_written()
+  Env.arguments = ["--encore", each("12", "012")]
+  Stdin.after(1s, "q")
+  expect main() == 0
+  expect Stdout.out.contains("Encore 12") and not Stdout.out.contains("W A L T Z")
+}
+
+test "--encore refuses anything but a whole number from 1 to 999, and leaves the screen alone" {
+  Env.arguments =
+    ["--encore"] + each([], ["0"], ["1000"], ["-1"], ["2.5"], ["two"], [""], ["1e2"], ["65537"])
+  expect main() == 2
+  expect Log.lines.any(line => line.contains("--encore")) and Stdout.out.is_empty()
+}
+
+test "--help names --encore and its range" {
+  _ = cli.parse<Options>("waltz", ["--help"]) catch e {
+    expect e.help.any(line => "{line}".contains("--encore N") and "{line}".contains("1 to 999"))
+    return
+  }
+
+  panic("there was no help")
+}

@@ -1,7 +1,7 @@
 // What the screen shows, and what each key does.
 import extra/term_ui as ui
 import extra/tui { Key, Run, Style }
-import ./app { App }
+import ./app { App, Place }
 import ./board { danger_color, gold, safe_color }
 import ./crossing { Crossing }
 import ./dance_card
@@ -49,7 +49,7 @@ fn programme_keys(edit app: App) {
   }
 
   for index in 0..app.errands.size {
-    if ui.is_pressed(:char(Char(u8('1') + u8(index)))) { app.begin(index) }
+    if ui.is_pressed(:char(Char(u8('1') + u8(index)))) { app.begin(:room(index)) }
   }
 }
 
@@ -59,10 +59,10 @@ fn programme_screen(app: App) {
     ui.text(introduction)
     ui.column(() => {
       for index, errand in app.errands {
-        record = app.best_beats.get(index)
+        record = app.best_beats.get(:room(index))
             .map(best => "♥ in {best}, {errand.ballroom.route.size} at best")
           else ""
-        style = if index == app.current { heading } else { Style {} }
+        style = if app.current == :room(index) { heading } else { Style {} }
         ui.label("  {index + 1}  {errand.title.pad_end(24)}{record}", style: style)
       }
     })
@@ -92,7 +92,13 @@ fn is_backspace_pressed() -> Bool {
 fn ballroom_screen(app: App) {
   errand = app.errand()
   ui.row(() => {
-    ui.label("{app.current + 1}. {errand.title}", style: heading)
+    title: Text = if app.current is :room(index) {
+      "{index + 1}. {errand.title}"
+    } else {
+      errand.title
+    }
+
+    ui.label(title, style: heading)
     ui.spacer()
     ui.label("{words.beats(app.crossing.guest.beat)} danced, {errand.ballroom.route.size} at best")
   })
@@ -138,17 +144,18 @@ fn status(app: App) {
     })
 
     ui.text("The note says: “{app.errand().note}”", style: heading)
-    ui.text(
-      if app.is_in_last_room() {
-        "The answer is yes, and the band goes home. Press Enter."
-      } else {
-        "Press Enter to carry the reply."
-      }
-    )
+    ui.text(way_on(app.current, is_last: app.next_place() is none))
   } else if app.hint is some(hint) {
     ui.text(words.hint_text(hint), style: Style { color: gold })
   } else {
     color = if app.crossing.misstep is not none { danger_color } else { :usual }
     ui.text(words.prompt(app.crossing), style: Style { color, bold: true })
   }
+}
+
+table way_on(place: Place, is_last: Bool) -> Str {
+  :room(_)   | false => "Press Enter to carry the reply."
+  :room(_)   | true  => "The answer is yes, and the band goes home. Press Enter."
+  :encore(_) | false => "Press Enter for the next encore."
+  :encore(_) | true  => "The band knows no more encores. Press Enter."
 }

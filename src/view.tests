@@ -18,7 +18,7 @@ fn render(edit session: ui.Session, edit app: App) -> Text {
 // Returns the text on the screen after these keys are typed in the room of that number.
 fn screen_after(keys: Str, number: Size = 1) -> Text {
   var app = App.new(errands), session = ui.Session.new((80, 24))
-  app.begin(number - 1)
+  app.begin(:room(number - 1))
   session.send_keys(keys)
   render(edit session, edit app)
 }
@@ -125,20 +125,31 @@ test "a lead who withholds his hand says why" {
     .contains("Anton offers no hand: in the figure ahead, a wall or a pillar is in the way.")
 }
 
-test "the whole evening can be played by the hints on the screen, and always fits 80 by 24" {
+// Asks for a hint and does as it says, once for each beat of the best crossing. Returns the keys
+// that it was told to press. Nothing may be cut off on the way.
+fn follow_hints(edit session: ui.Session, edit app: App) -> Text {
   keys = [("↑", "w"), ("←", "a"), ("↓", "s"), ("→", "d"), ("Space", " ")]
+  expect not render(edit session, edit app).contains("…")
+
+  var pressed = ""
+  for _ in 0..app.errand().ballroom.route.size {
+    session.send_keys("h")
+    hinted = render(edit session, edit app)
+    (_, key) =
+      keys.first_where(((name, _)) => hinted.contains("Hint: press {name}")) else panic("no hint")
+    session.send_keys(key)
+    pressed.add(key)
+    expect not render(edit session, edit app).contains("…")
+  }
+
+  pressed
+}
+
+test "the whole evening can be played by the hints on the screen, and always fits 80 by 24" {
   var app = App.new(errands), session = ui.Session.new((80, 24))
   for errand in errands {
     session.send_keys("\r")
-    for _ in errand.ballroom.route {
-      session.send_keys("h")
-      hinted = render(edit session, edit app)
-      (_, key) =
-        keys.first_where(((name, _)) => hinted.contains("Hint: press {name}")) else panic("no hint")
-      session.send_keys(key)
-      expect not render(edit session, edit app).contains("…")
-    }
-
+    _ = follow_hints(edit session, edit app)
     expect render(edit session, edit app).contains(errand.note)
   }
 
@@ -153,7 +164,7 @@ test "any keys can be pressed on a screen of any size" (
   rows: u8,
 ) {
   var app = App.new(errands), session = ui.Session.new((Int(columns), Int(rows)))
-  app.begin(room % errands.size)
+  app.begin(:room(room % errands.size))
   _ = render(edit session, edit app)
   for choice in choices.first_items(60) {
     events = session.active_events()
@@ -206,7 +217,7 @@ fn Expected.press(edit self, room: Room, edit rng: random.Rng) -> Text {
 
 test "the keys move her as the model does, from any beat of any room's route" (seed: u32) {
   var app = App.new(errands), session = ui.Session.new((80, 24)), rng = random.new(seed)
-  app.begin(rng.below(errands.size))
+  app.begin(:room(rng.below(errands.size)))
   ballroom = copy app.errand().ballroom
   var expected = Expected { trail: [model.state_of(app.crossing.guest)] }
   for beat, action in ballroom.route[..rng.between(0, ballroom.route.size)] {
@@ -220,4 +231,33 @@ test "the keys move her as the model does, from any beat of any room's route" (s
     expect model.state_of(app.crossing.guest) == expected.trail.last()
     expect (app.crossing.misstep is not none) == expected.is_stopped
   }
+}
+
+test "encore 2 is crossed by the hints in the beats shown, with a hand, and Enter begins encore 3" {
+  var app = App.new(errands), session = ui.Session.new((80, 24))
+  app.begin(:encore(2))
+  best = app.errand().ballroom.route.size
+  expect 15 <= best <= 40
+    and render(edit session, edit app).contains("0 beats danced, {best} at best")
+
+  expect follow_hints(edit session, edit app).has(' ')
+  delivered = render(edit session, edit app)
+  expect delivered.contains("Delivered in {best} beats. Nobody could do it in fewer!")
+  expect delivered.contains(app.errand().note) and not app.errand().note.is_blank()
+
+  session.send_keys("\r")
+  expect render(edit session, edit app).starts_with("Encore 3 ")
+}
+
+test "every encore fits 80 by 24, on every beat of its best crossing" {
+  var app = App.new(errands), session = ui.Session.new((80, 24))
+  app.begin(:encore(each(1..=999)))
+  for action in copy app.errand().ballroom.route {
+    screen = render(edit session, edit app)
+    expect not screen.contains("…") and screen.contains("q quit")
+    session.send_keys(keys_for(action)[0])
+  }
+
+  screen = render(edit session, edit app)
+  expect not screen.contains("…") and screen.contains("Nobody could do it in fewer!")
 }

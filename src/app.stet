@@ -10,6 +10,13 @@ pub type Place = room(Size) | encore(Number)
 
 pub data Encore { number: Number, errand: Errand }
 
+// What has been typed of an encore's number, since the programme asked or last refused a zero.
+pub data Request { digits: Text = "", follows_zero: Bool = false }
+
+const max_digits = 3
+
+pub type Scene = floor | programme | asking(Request)
+
 pub type App {
   pub readonly errands: List<Errand>,
   pub readonly current: Place = :room(0),
@@ -17,7 +24,7 @@ pub type App {
   pub readonly last_encore: Encore? = none,
   pub readonly crossing: Crossing,
   pub readonly hint: Hint? = none,
-  pub readonly is_at_programme: Bool = true,
+  pub readonly scene: Scene = :programme,
   // The player's shortest crossing of each room this evening.
   pub readonly best_beats: Map<Place, Int> = Map(),
 }
@@ -31,7 +38,9 @@ pub type App {
   // An encore depends on its number alone, whatever was played before.
   claim if @last_encore is some(last) { last.errand == compose(last.number) }
   // Nothing else spends a beat, or moves her.
-  claim every method except [begin, go_on, play, take_back] { @crossing == old @crossing }
+  claim every method except [begin, begin_requested, go_on, play, take_back] {
+    @crossing == old @crossing
+  }
 
 pub fn App.new(take errands: List<Errand>) -> App {
   claim result.errands == errands
@@ -75,7 +84,7 @@ pub fn App.begin(edit self, place: Place) {
     }
   }
 
-  @is_at_programme = false
+  @scene = :floor
   @current = place
   @crossing = Crossing.new(ballroom)
   @hint = none
@@ -109,12 +118,64 @@ pub fn App.go_on(edit self) {
       @current == :room(index + 1) and @crossing.is_at_entrance()
     :encore(number) if number < 999 =>
       @current == :encore(number + 1) and @crossing.is_at_entrance()
-    else => @is_at_programme and @current == old @current and @crossing == old @crossing
+    else => @scene == :programme and @current == old @current and @crossing == old @crossing
   }
 
   if @next_place() is some(next) { @begin(next) } else { @open_programme() }
 }
 
-pub fn App.open_programme(edit self) { @is_at_programme = true }
+pub fn App.open_programme(edit self) { @scene = :programme }
 
-pub fn App.close_programme(edit self) { @is_at_programme = false }
+pub fn App.close_programme(edit self) { @scene = :floor }
+
+pub fn App.ask_for_encore(edit self) { @scene = :asking(Request {}) }
+
+pub fn App.type_digit(edit self, digit: Char) {
+  require digit.is_digit()
+
+  if edit @scene is :asking(request) and request.digits.size < max_digits {
+    request.digits.push_char(digit)
+  }
+}
+
+pub fn App.remove_digit(edit self) {
+  if edit @scene is :asking(request) { _ = request.digits.pop() }
+}
+
+pub fn App.begin_requested(edit self) {
+  // It begins an encore, or else leaves her where she is.
+  claim (@current is :encore(_) and @crossing.is_at_entrance())
+    or (@current == old @current and @crossing == old @crossing)
+
+  :asking(request) = @scene else return
+  typed = if request.digits.is_empty() {
+    @first_undelivered()
+  } else {
+    request.digits.to_int() else panic("only digits are typed")
+  }
+
+  if Number.of(typed) is some(number) {
+    @begin(:encore(number))
+  } else {
+    @scene = :asking(Request { follows_zero: true })
+  }
+}
+
+// Returns the lowest encore that hasn't been delivered this evening, or 1 if they all have.
+pub fn App.first_undelivered(self) -> Number {
+  claim if @best_beats.has(:encore(result)) {
+    result == 1 and every number: Number { @best_beats.has(:encore(number)) }
+  }
+
+  claim every lower: Number {
+    if lower < result { @best_beats.has(:encore(lower)) }
+  }
+
+  for number in 1..last_number + 1 {
+    if not @best_beats.has(:encore(number)) { return number }
+  }
+
+  1
+}
+
+pub fn App.encores_delivered(self) -> Int { @best_beats.count((place, _) => place is :encore(_)) }

@@ -33,7 +33,7 @@ test "Esc opens the programme, even if the next key is close behind it" {
 }
 
 const keys: List<Text> =
-  ["\x1b", "\r", "\x7f", "\x1b[A", "\x1b[C"] + "wasd urhp137".chars.map(letter => "{letter}")
+  ["\x1b", "\r", "\x7f", "\x1b[A", "\x1b[C"] + "wasd urhp137e0".chars.map(letter => "{letter}")
 
 test "keys do the same however quickly they're typed" (seed: u32) {
   run_as_written()

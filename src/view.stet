@@ -1,11 +1,12 @@
 // What the screen shows, and what each key does.
 import extra/term_ui as ui
 import extra/tui { Key, Run, Style }
-import ./app { App, Place }
+import ./app { App, Place, Request }
 import ./board { danger_color, gold, safe_color }
 import ./crossing { Crossing }
 import ./dance_card
 import ./pose { Direction }
+import ./programme { Errand }
 import ./room { beats_per_bar }
 import ./words
 
@@ -29,12 +30,11 @@ const direction_keys: [(Key, Char, Direction); 4] = [
 ]
 
 pub fn show(edit app: App) {
-  if app.is_at_programme {
-    programme_screen(app)
-    programme_keys(edit app)
-  } else {
-    ballroom_screen(app)
-    ballroom_keys(edit app)
+  if app.scene is :floor { ballroom_screen(app) } else { programme_screen(app) }
+  match app.scene {
+    :floor => ballroom_keys(edit app)
+    :programme => programme_keys(edit app)
+    :asking(_) => request_keys(edit app)
   }
 
   if ui.is_pressed(:char('q'), help: "quit") { ui.quit() }
@@ -48,9 +48,20 @@ fn programme_keys(edit app: App) {
     app.close_programme()
   }
 
+  if ui.is_pressed(:char('e'), help: "encore") { app.ask_for_encore() }
   for index in 0..app.errands.size {
     if ui.is_pressed(:char(Char(u8('1') + u8(index)))) { app.begin(:room(index)) }
   }
+}
+
+fn request_keys(edit app: App) {
+  for digit in "0123456789".chars {
+    if ui.is_pressed(:char(digit)) { app.type_digit(digit) }
+  }
+
+  if is_backspace_pressed() { app.remove_digit() }
+  if ui.is_pressed(:enter, help: "begin") { app.begin_requested() }
+  if ui.is_pressed(:escape, help: "cancel") { app.open_programme() }
 }
 
 fn programme_screen(app: App) {
@@ -58,17 +69,47 @@ fn programme_screen(app: App) {
     ui.label("♪  W A L T Z   I N   S E V E N  ♪", style: heading)
     ui.text(introduction)
     ui.column(() => {
-      for index, errand in app.errands {
-        record = app.best_beats.get(:room(index))
-            .map(best => "♥ in {best}, {errand.ballroom.route.size} at best")
-          else ""
-        style = if app.current == :room(index) { heading } else { Style {} }
-        ui.label("  {index + 1}  {errand.title.pad_end(24)}{record}", style: style)
+      for index, errand in app.errands { programme_line(app, "{index + 1}", :room(index), errand) }
+
+      ui.label(
+        "  e  {app.encores_delivered().with_noun("encore", "encores")} delivered this evening"
+      )
+      if app.last_encore is some(last) {
+        programme_line(app, " ", :encore(last.number), last.errand)
       }
     })
 
-    ui.label("Press Enter to dance, or a number to begin that room.", style: muted)
+    if app.scene is :asking(request) {
+      request_line(app, request)
+    } else {
+      ui.label(
+        "Press Enter to dance, a number to begin that room, or e for an encore.",
+        style: muted,
+      )
+    }
   })
+}
+
+fn programme_line(app: App, key: Str, place: Place, errand: Errand) {
+  record = app.best_beats.get(place)
+      .map(best => "♥ in {best}, {errand.ballroom.route.size} at best")
+    else ""
+  style = if place == app.current { heading } else { Style {} }
+  ui.label("  {key}  {errand.title.pad_end(24)}{record}", style: style)
+}
+
+fn request_line(app: App, request: Request) {
+  var runs = List<Run>()
+  if request.follows_zero {
+    runs.push(Run { text: "Encores run from 1 to 999. ", style: Style { color: danger_color } })
+  }
+
+  runs.push(Run { text: "Which encore? {request.digits}_", style: heading })
+  if request.digits.is_empty() {
+    runs.push(Run { text: "   Enter alone begins {app.first_undelivered()}.", style: muted })
+  }
+
+  ui.styled_text(runs, wraps: false)
 }
 
 fn ballroom_keys(edit app: App) {

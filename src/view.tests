@@ -4,7 +4,6 @@ import ./dance { Action }
 import ./floor { Floor }
 import ./helpers { ferry_room }
 import ./model
-import ./programme { Errand }
 import ./room { Room }
 import ./route { Ballroom }
 
@@ -260,4 +259,105 @@ test "every encore fits 80 by 24, on every beat of its best crossing" {
 
   screen = render(edit session, edit app)
   expect not screen.contains("…") and screen.contains("Nobody could do it in fewer!")
+}
+
+// A game as it starts, and the screen that it's played on.
+type Evening { app: App = App.new(errands), session: ui.Session = ui.Session.new((80, 24)) }
+
+fn Evening.press(edit self, keys: Str) -> Text {
+  @session.send_keys(keys, uses_alt: false)
+  render(edit @session, edit @app)
+}
+
+fn Evening.deliver(edit self) {
+  _ = @press(@app.errand().ballroom.route.map(action => "{keys_for(action)[0]}").join(""))
+  expect @app.crossing.is_delivered()
+}
+
+fn screen_from_start(keys: Str) -> Text {
+  var evening = Evening {}
+  evening.press(keys)
+}
+
+test "e asks for a number, whose digits begin no room" {
+  var evening = Evening {}
+  expect evening.press("e12").contains("Which encore? 12_") and evening.app.current == :room(0)
+
+  screen = evening.press("\r")
+  expect screen.starts_with("Encore 12 ") and screen.contains(" 0 beats danced")
+  expect screen.contains("~") and screen.contains("The chaperone") and screen.contains("change")
+}
+
+test "an encore is the same however it's come to" {
+  var started = Evening {}
+  started.app.begin(:encore(12))
+  expected = started.press("")
+  expect screen_from_start(each("e12\r", "e500\rwdspe012\r", "e12\rp3pe12\r")) == expected
+
+  var restarted = Evening {}
+  _ = restarted.press("e12\r")
+  for action in copy restarted.app.errand().ballroom.route[..4] {
+    _ = restarted.press(keys_for(action)[0])
+  }
+
+  expect restarted.app.crossing.guest.beat == 4 and restarted.press("r") == expected
+}
+
+test "the programme counts the different encores delivered, and shows the last one begun" {
+  var evening = Evening {}
+  expect evening.press("").contains("0 encores delivered")
+  for keys in ["e1\r", "r", "pe3\r"] {
+    _ = evening.press(keys)
+    evening.deliver()
+  }
+
+  best = evening.app.errand().ballroom.route.size
+  screen = evening.press("p")
+  expect screen.contains("2 encores delivered")
+    and screen.count("♥") == 1
+    and not screen.contains("…")
+  expect screen.contains("Encore 3                ♥ in {best}, {best} at best")
+
+  // One of the seven doesn't count, and doesn't displace the encore.
+  _ = evening.press("1{anteroom_route}")
+  expect evening.press("p").contains("2 encores delivered")
+    and evening.press("").contains("Encore 3 ")
+
+  expect evening.press("e\r").starts_with("Encore 2 ")
+  undelivered = evening.press("p")
+  expect undelivered.lines().any(line => line.trim() == "Encore 2")
+    and not undelivered.contains("Encore 3")
+}
+
+test "a number has three digits at most, and after encore 999 Enter opens the programme" {
+  var evening = Evening {}
+  expect evening.press("e9999{each("\x7f", "\x08")}x8\r").starts_with("Encore 998 ")
+  evening.deliver()
+  expect evening.press("\r").starts_with("Encore 999 ")
+  evening.deliver()
+  expect evening.press("\r").contains("W A L T Z")
+}
+
+test "zero is refused, and cancelling leaves the crossing as it was" {
+  var evening = Evening {}
+  danced = evening.press("\rd")
+  refused = evening.press("pe{each("0", "00", "000", "0001")}\r")
+  expect refused.contains("Encores run from 1 to 999. Which encore? _")
+    and not refused.contains("…")
+  expect not evening.press("3\x1b").contains("Which encore?")
+  expect evening.press("\r") == danced and danced.contains("1 beat danced")
+  expect evening.press("u") == screen_after("")
+}
+
+test "the number is asked for afresh after a zero or Esc" {
+  expect screen_from_start(each("e0\r5\r", "e7\x1be5\r", "e\x7f\x7f5\r")).starts_with("Encore 5 ")
+}
+
+test "while a number is asked for, q quits and other keys do nothing" {
+  var evening = Evening {}
+  asking = evening.press("\rdpe4")
+  before = copy evening.app
+  expect evening.press("wasd urhpe-.x\t\x1b[A") == asking and evening.app == before
+  _ = evening.press("q")
+  expect evening.session.has_quit()
 }

@@ -22,6 +22,11 @@ const introduction = """
     a turn    a quarter to either side, in place.
   """
 
+const marks = """
+  • a couple's track             ◇ where its figure begins and ends
+  ◎ where a hand sets you down   ! where the chaperone looks next
+  """
+
 const direction_keys: [(Key, Char, Direction); 4] = [
   (:up, 'w', :north),
   (:left, 'a', :west),
@@ -65,9 +70,10 @@ fn request_keys(edit app: App) {
 }
 
 fn programme_screen(app: App) {
-  ui.column(width: :at_most(80), height: :fill, gap: 1, padding: (4, 1), () => {
+  ui.column(width: :at_most(80), height: :fill, gap: 1, padding: (4, 0), () => {
     ui.label("♪  W A L T Z   I N   S E V E N  ♪", style: heading)
     ui.text(introduction)
+    ui.text(marks)
     ui.column(() => {
       for index, errand in app.errands { programme_line(app, "{index + 1}", :room(index), errand) }
 

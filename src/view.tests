@@ -361,3 +361,14 @@ test "while a number is asked for, q quits and other keys do nothing" {
   _ = evening.press("q")
   expect evening.session.has_quit()
 }
+
+test "the programme explains the marks, and fits 80 by 24 at its fullest" {
+  screen = screen_from_start(each("", "e999\rp", "e999\rpe0\r"))
+  expect [
+    "• a couple's track",
+    "◇ where its figure",
+    "◎ where a hand",
+    "! where the chaperone",
+  ].all(mark => screen.contains(mark))
+  expect not screen.contains("…") and screen.contains("q quit")
+}

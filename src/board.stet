@@ -84,6 +84,7 @@ pub fn picture(crossing: Crossing) -> Frame {
   }
 
   board.fill(guest.pose.tile, " @{arrow_for(:turn, guest.pose.facing)} ", ` /\ `, dress)
+  if crossing.is_dancing() and guest.held is none { board.draw_turns_to_walls(room, guest) }
   board.frame
 }
 
@@ -166,4 +167,21 @@ fn Board.draw_choices(edit self, room: Room, guest: Guest) {
       @mark(tile, (1, 1), "×", danger_color)
     }
   }
+}
+
+// A wall has no tile to mark, so a safe turn toward one is marked on a free corner of her own.
+fn Board.draw_turns_to_walls(edit self, room: Room, guest: Guest) {
+  if room.next_footwork(guest.beat) is not :turn { return }
+  for toward in Direction.all {
+    if @floor.ground(guest.pose.tile.shifted(toward)) is :wall and guest.can(room, :go(toward)) {
+      style = Style { color: ink, background: safe_color }
+      @put(guest.pose.tile, corner_for(toward), arrow_for(:turn, toward), style)
+    }
+  }
+}
+
+table corner_for(toward: Direction) -> (Int, Int) {
+  :north          => (0, 0)
+  :east           => (3, 1)
+  :south or :west => (0, 1)
 }

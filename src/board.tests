@@ -1,4 +1,5 @@
 import random
+import ./encore
 import ./helpers { actions, at, couple, empty_room, ferry_room, uneven_bar, watched_room }
 import ./model { Spot, State }
 import ./programme
@@ -16,6 +17,21 @@ test "a glide is marked where it lands, and a step in each direction" {
     == [` @►          ♥♥`, ` /\    . o .`, `        ~   ▟██▙`, `   .   .   ~▜██▛`]
   expect drawn(room, "e")
     == [`         @►  ♥♥`, `   . o . /\  o`, `        ~   ▟██▙`, `   .   . × ~▜██▛`]
+}
+
+test "a safe turn toward a wall is marked on her own tile, beside her and the way she faces" {
+  expect drawn(errands[0].ballroom.room, "enn")[..4] == [
+    `        ▲@►`,
+    `   .   . /\    .   .   .   .   .   .`,
+    `            ▟██▙`,
+    `   .   . ▼ .▜██▛   .   .   .   .   .`,
+  ]
+}
+
+test "both turns are marked between two walls" {
+  bar: [Footwork; 7] = [:turn, :turn, :step, :step, :step, :step, :step]
+  expect drawn(empty_room(".*", bar), "") == [`▲@►  ♥♥`, `▼/\`]
+  expect drawn(empty_room(".\n*", bar), "s")[..2] == [` @▼`, `◄/\►`]
 }
 
 test "a couple is drawn with its track, its next move and where it would set her down" {
@@ -80,6 +96,18 @@ fn expect_choices_marked(frame: Frame, room: Room, now: State) {
   expect marked(frame, (1, 1), "o▲►▼◄") == safe and marked(frame, (1, 1), "×") == breaking
 }
 
+// Her tile's corners hold an arrow for each safe turn toward a wall, and no others do.
+fn expect_turns_to_walls_marked(frame: Frame, room: Room, now: State) {
+  for (direction, symbol) in [(Direction.north, "▲"), (:east, "►"), (:south, "▼"), (:west, "◄")] {
+    is_safe = now.held is none
+      and room.bar[now.beat % 7] is :turn
+      and not is_inside(room, model.toward(now.spot, direction))
+      and model.choices(room, now).any(((action, _)) => action == :go(direction))
+    found = [(0, 0), (3, 0), (0, 1), (3, 1)].flat_map(cell => marked(frame, cell, symbol).keys())
+    expect found == if is_safe { [now.spot] } else { [] }
+  }
+}
+
 // Whoever stands on a tile hides the gaze there.
 fn expect_gaze_marked(frame: Frame, room: Room, now: State) {
   var taken = [now.spot] + room.couples.map(couple => model.spot(couple.figure, now.beat))
@@ -98,9 +126,11 @@ fn expect_ride_marked(frame: Frame, room: Room, now: State) {
   expect marked(frame, (0, 1), "◎").keys() == if last.spot == now.spot { [] } else { [last.spot] }
 }
 
-test "the marks tell the truth, on detours from any beat of every room's route" (seed: u32) {
+test "the marks tell the truth, on detours from any beat of every room's route and an encore's" (
+  seed: u32,
+) {
   var rng = random.new(seed)
-  for errand in errands {
+  for errand in errands + [encore.compose(1 + rng.below(999))] {
     (room, route) = (errand.ballroom.room, errand.ballroom.route)
     var crossing = Crossing.new(errand.ballroom)
     for action in route[..rng.below(route.size)] { crossing.play(action) }
@@ -110,6 +140,7 @@ test "the marks tell the truth, on detours from any beat of every room's route" 
       (frame, now) = (picture(crossing), model.state_of(crossing.guest))
       expect marked(frame, (1, 0), "@") == Set.of([now.spot])
       expect_choices_marked(frame, room, now)
+      expect_turns_to_walls_marked(frame, room, now)
       expect_gaze_marked(frame, room, now)
       expect_ride_marked(frame, room, now)
 

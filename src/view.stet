@@ -10,6 +10,9 @@ import ./programme { Errand }
 import ./room { beats_per_bar }
 import ./words
 
+const min_columns = 80
+const min_rows = 24
+
 const heading = Style { color: gold, bold: true }
 const muted = Style { dim: true }
 
@@ -35,7 +38,12 @@ const direction_keys: [(Key, Char, Direction); 4] = [
 ]
 
 pub fn show(edit app: App) {
-  if app.scene is :floor { ballroom_screen(app) } else { programme_screen(app) }
+  ui.with_size((columns, rows) => {
+    if columns < min_columns or rows < min_rows { size_notice(columns, rows) }
+    if app.scene is :floor { ballroom_screen(app) } else { programme_screen(app) }
+    ui.key_help()
+  })
+
   match app.scene {
     :floor => ballroom_keys(edit app)
     :programme => programme_keys(edit app)
@@ -43,7 +51,14 @@ pub fn show(edit app: App) {
   }
 
   if ui.is_pressed(:char('q'), help: "quit") { ui.quit() }
-  ui.key_help()
+}
+
+// It goes above as much of the game as fits, which can still be played.
+fn size_notice(columns: Size, rows: Size) {
+  ui.text(
+    "This needs {min_columns} by {min_rows}, and the terminal is {columns} by {rows}.",
+    style: Style { color: danger_color, bold: true },
+  )
 }
 
 fn programme_keys(edit app: App) {

@@ -372,3 +372,23 @@ test "the programme explains the marks, and fits 80 by 24 at its fullest" {
   ].all(mark => screen.contains(mark))
   expect not screen.contains("…") and screen.contains("q quit")
 }
+
+test "a small screen says what size is needed, and the keys still work" {
+  var evening = Evening {}
+  expect not evening.press("7").contains("80 by 24")
+  evening.session.resize(each((70, 20), (79, 24), (80, 23), (200, 5), (20, 50), (20, 4)))
+  expect evening.press("").contains("needs 80 by 24")
+  expect evening.press(each("w", "wp", "wpe")).contains("needs 80 by 24")
+
+  evening.session.resize(each((80, 24), (120, 40)))
+  expect not evening.press("").contains("80 by 24") and evening.app.crossing.guest.beat == 1
+}
+
+test "a beat that's danced on a small screen is shown once it's enlarged" {
+  var evening = Evening {}
+  _ = evening.press("7")
+  evening.session.resize(each((70, 20), (1, 1), (0, 0)))
+  _ = evening.press("w")
+  evening.session.resize((80, 24))
+  expect evening.press("") == screen_after("w", 7) and evening.press("").contains("1 beat danced")
+}

@@ -1,7 +1,6 @@
 // Types into the built program, PROGRAM, on a terminal of its own, and checks what it draws.
 import exec
 import net
-import settings
 import tasks
 import extra/tui
 
@@ -13,8 +12,8 @@ fn wait_for(terminal: net.Conn, edit screen: tui.Pane, text: Str) {
   }
 }
 
-fn main() {
-  program = settings.program("PROGRAM") else panic("PROGRAM isn't set")
+// Starts the program, lets `play` type into it, and then quits it.
+fn session<E>(command: exec.Command, play: fn(net.Conn, edit tui.Pane) fails E) {
   options = exec.Start {
     input: :terminal,
     output: :terminal,
@@ -23,15 +22,33 @@ fn main() {
     input_permit: exec.any_input(),
   }
 
-  :started(child) = exec.start(program, options) else panic("it didn't start")
+  :started(child) = exec.start(command, options) else panic("it didn't start")
   terminal = Exec.stream(child, :input) else panic("it has no terminal")
   var screen = tui.Pane.new(80, 24, 0)
-  wait_for(terminal, edit screen, "The Anteroom")
-  terminal.add("\rdwswwdddddssd".bytes)
-  wait_for(terminal, edit screen, "Delivered in 13 beats")
+  play(terminal, edit screen)
   terminal.add("q".bytes)
 
   // Read to the end, since it can't end while the terminal's buffer is full.
   while tasks.limit_waits(10s, () => terminal.next()) is not none {}
   if not exec.wait_for_end(child) is :exited(0) { panic("it didn't end cleanly") }
+}
+
+fn main() {
+  program = Env.get("PROGRAM") else panic("PROGRAM isn't set")
+  session("{program}", (terminal, edit screen) => {
+    wait_for(terminal, edit screen, "The Anteroom")
+    terminal.add("\rdwswwdddddssd".bytes)
+    wait_for(terminal, edit screen, "Delivered in 13 beats")
+  })
+
+  session("{program} --encore 1", (terminal, edit screen) => {
+    wait_for(terminal, edit screen, "Encore 1 ")
+    for number in 2..=999 {
+      asked = Clock.monotonic()
+      terminal.add("pe{number}\r".bytes)
+      wait_for(terminal, edit screen, "Encore {number} ")
+      waited = Clock.monotonic() - asked
+      if waited > 1s { panic("encore {number} took {waited} to appear") }
+    }
+  })
 }

@@ -143,9 +143,22 @@ pub fn App.remove_digit(edit self) {
 }
 
 pub fn App.begin_requested(edit self) {
-  // It begins an encore, or else leaves her where she is.
-  claim (@current is :encore(_) and @crossing.is_at_entrance())
-    or (@current == old @current and @crossing == old @crossing)
+  // It begins the encore that was asked for. A zero leaves her where she is.
+  spec asked = if old @scene is :asking(entry) {
+    if entry.digits.is_empty() {
+      some(Int((old self).first_undelivered()))
+    } else {
+      entry.digits.to_int()
+    }
+  } else {
+    none
+  }
+
+  claim if asked is some(wanted) and 1 <= wanted <= 999 {
+    @current == :encore(wanted) and @crossing.is_at_entrance()
+  } else {
+    @current == old @current and @crossing == old @crossing
+  }
 
   :asking(request) = @scene else return
   typed = if request.digits.is_empty() {

@@ -100,7 +100,7 @@ fn Layout.floor(self, goal: Tile, pillars: [Tile]) -> Floor {
 
   for pillar in pillars { plan[pillar.row][pillar.column] = '#' }
   plan[goal.row][goal.column] = '*'
-  Floor.parse(plan.join("\n".bytes).utf8_lossy())
+  Floor.parse(plan.join("\n".bytes).utf8_lossy()) catch _ { panic("the plan is a rectangle") }
 }
 
 // One couple crosses each strip, and only their leads are gallant. The rest circle.

@@ -2,6 +2,7 @@
 import random
 import ./draft { Kind, draft }
 import ./fewest { fewest_beats, is_best_crossing }
+import ./figure { FigureError }
 import ./programme { Errand }
 import ./rehearsal { rehearse }
 import ./room { Room }
@@ -59,7 +60,7 @@ pub fn compose(number: Number) -> Errand uses nothing {
   kind = kind_of(number)
   var rng = random.new(number)
   loop {
-    room = draft(edit rng, kind) catch _ { continue }
+    room = draft(edit rng, kind) catch FigureError(_) { continue }
     best = best_if_worthy(room, kind) else continue
     ballroom = Ballroom.new(room) catch _ { panic("a room that was crossed has no route") }
     if ballroom.route.size != best { panic("the two searches disagree") }

@@ -26,8 +26,10 @@ data Strip { first: Int, last: Int }
 // A strip's columns are counted from the entrance's side, which may be the west or the east.
 data Layout { columns: Int, rows: Int, strips: List<Strip>, is_eastward: Bool }
 
-// Fails if one of its figures can't be made.
+// Fails if one of its figures can't be made. A chaperone is drafted separately.
 pub fn draft(edit rng: Rng, kind: Kind) -> Room {
+  claim if succeeds { result.chaperone is none }
+
   layout = Layout.new(edit rng, kind)
   entrance = layout.tile(rng.below(2), rng.below(layout.rows))
   goal = layout.tile(layout.columns - 1 - rng.below(2), rng.below(layout.rows))
@@ -49,8 +51,6 @@ pub fn draft(edit rng: Rng, kind: Kind) -> Room {
     if rng.below(2) == 0 {
       room.couples.edit_two(0, last, (a, b) => swap(edit a.lead, edit b.lead))
     }
-
-    room.chaperone = layout.chaperone(edit rng)
   }
 
   pillar_count = from_to(edit rng, 2, if kind is :plain { 7 } else { 4 })
@@ -137,22 +137,23 @@ fn Layout.ferry(self, edit rng: Rng, strip: Strip, beats: Size) -> Figure {
 fn Layout.circle(self, edit rng: Rng, beats: Size) -> Figure {
   reach = beats / 2 + rng.below(2)
   down = from_to(edit rng, 1, min(reach - 1, 3))
-  @figure_anywhere(edit rng, reach - down, down, beats)
+  figure_anywhere(edit rng, (@columns, @rows), (reach - down, down), beats)
 }
 
-// She paces a tile or two, in a straight line.
-fn Layout.chaperone(self, edit rng: Rng) -> Figure {
-  (across, down) = [(1, 0), (2, 0), (0, 1), (0, 2)][rng.below(4)]
-  @figure_anywhere(edit rng, across, down, 3)
+// She paces a tile or two in a straight line, maybe into a pillar or a couple.
+pub fn draft_chaperone(edit rng: Rng, floor: Floor) -> Figure {
+  apart = [(1, 0), (2, 0), (0, 1), (0, 2)][rng.below(4)]
+  figure_anywhere(edit rng, (floor.rows[0].size, floor.rows.size), apart, 3)
 }
 
-// Returns a figure between two tiles that are so many columns and rows apart.
-fn Layout.figure_anywhere(self, edit rng: Rng, across: Int, down: Int, beats: Size) -> Figure {
-  (left, top) = (rng.below(@columns - across), rng.below(@rows - down))
-  var columns = [left, left + across], rows = [top, top + down]
+// Returns a figure between two tiles. `size` and `apart` are each so many columns and rows.
+fn figure_anywhere(edit rng: Rng, size: (Int, Int), apart: (Int, Int), beats: Size) -> Figure {
+  (left, top) = (rng.below(size.0 - apart.0), rng.below(size.1 - apart.1))
+  var columns = [left, left + apart.0], rows = [top, top + apart.1]
   rng.shuffle(edit columns)
   rng.shuffle(edit rows)
-  there_and_back(edit rng, @tile(columns[0], rows[0]), @tile(columns[1], rows[1]), beats)
+  home = Tile { column: columns[0], row: rows[0] }
+  there_and_back(edit rng, home, Tile { column: columns[1], row: rows[1] }, beats)
 }
 
 // Returns the parquet that isn't the entrance, and that no dancer ever goes over.

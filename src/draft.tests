@@ -14,7 +14,6 @@ test "a draft has what its kind calls for, and no dancer meets a wall or a pilla
     drafted += 1
     expect room.floor.rows.any(row => row.has(:open_floor)) == (kind != :plain)
     expect room.couples.any(couple => couple.lead.is_gallant) == (kind != :plain)
-    expect (room.chaperone is not none) == (kind == :chaperoned)
     expect (room.exchange is not none) == (kind == :chaperoned)
     expect room.dancers()
       .all(dancer => dancer.poses.all(pose => not room.floor.is_solid(pose.tile)))

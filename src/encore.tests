@@ -120,5 +120,5 @@ test "no two rooms are alike, they vary, and they're the ones that players alrea
   expect count_different(rooms, room => room.couples.map(couple => couple.figure.moves)) >= 990
 
   // If this changes, then some number no longer gives the room that players have swapped.
-  expect fingerprint(rooms) == "176895c1ec80c09c"
+  expect fingerprint(rooms) == "05ecc4e323a8e40b"
 }

@@ -21,8 +21,9 @@ None.
 - 1, 4, 7 and so on have no open floor, chaperone or change of partners. The best crossing is longer than it would be with the couples gone.
 - 2, 5, 8 and so on add open floor, and can't be crossed without taking a hand.
 - 3, 6, 9 and so on also need a hand. They add two couples who change partners, only one of whose leads offers, and a chaperone, without whom the best crossing would be shorter.
+- In an encore, no dancer ever stands on the goal, and a change of partners comes before the best crossing ends.
 - Each passes the checks of the seven rooms, appears within a second and fits 80 by 24. None is composed until it's asked for.
-- When a number is asked for, a fourth digit does nothing, and leading zeros count as digits. Enter with no digits begins the lowest encore not yet delivered this evening, or 1 if all are. Zero is refused and asked for afresh. Esc goes back to the programme, q quits, and other keys do nothing.
+- When a number is asked for, a fourth digit does nothing, and leading zeros count as digits. Enter with no digits begins the lowest encore not yet delivered this evening, or 1 if all are. Zero is refused and asked for afresh, and the refusal stays until Enter or Esc. Esc goes back to the programme, q quits, and other keys do nothing.
 - `--encore` with anything but a whole number from 1 to 999 gets a message on standard error and status 2, and leaves the screen alone.
 - After a delivery, Enter begins the next encore. After encore 999 or room 7, it opens the programme.
 - The programme counts the different encores delivered this evening. It shows the last one begun, with the player's best for it, even after one of the seven rooms has been begun since.
@@ -42,7 +43,7 @@ None.
 - The `!` marks show the gaze of the coming beat, except on a tile where someone is standing.
 - A safe turn is marked on the tile that she would face, or on her own tile if she would face a wall.
 - The programme explains •, ◇, ◎ and !.
-- Under 80 by 24, the screen says what size it needs, and the keys still work.
+- Under 80 by 24, the screen says what size it needs above as much of the game as fits, and the keys still work.
 - Gliding over the goal, or being carried past it, delivers nothing.
 - The game refuses to start if a room's entrance isn't parquet, if a dancer begins on it or the chaperone begins by looking at it, if a dancer would ever meet a wall, a pillar or another dancer, or if a change of partners doesn't name two of the room's couples.
 - Every room is open from the start. Nothing is saved, so best crossings last until the program ends.

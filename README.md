@@ -1,11 +1,12 @@
 # Waltz in Seven
 
-A puzzle for the terminal. The band plays seven beats to the bar, and you have to carry a note across seven ballrooms without breaking step. There's no clock: the band waits for your key.
+A puzzle for the terminal. The band plays seven beats to the bar, and you have to carry a note across seven ballrooms without breaking step. Then there are 999 encores, which the game composes from their numbers. There's no clock: the band waits for your key.
 
     stet build
     tmp/main
+    tmp/main --encore 12
 
-It needs a UTF-8 terminal of at least 80 by 24.
+It needs a UTF-8 terminal of at least 80 by 24, and says so in a smaller one.
 
 ## How to play
 You are the `@`. Stop on the `♥`. The bar at the top says what the next beat demands:
@@ -16,6 +17,8 @@ You are the `@`. Stop on the `♥`. The bar at the top says what the next beat d
 
 Couples repeat the figures that are spelled out beside the floor. Stand next to a lead marked `+`, and he offers his hand if the next whole figure is clear. Take it, and he carries you until that figure ends, which is the only way over the open floor (`~`). In later rooms couples change partners, and a chaperone (`òó`) dances in three and catches you wherever she looks (`!`).
 
+A couple's track is marked `•`, and its figure begins and ends at `◇`. A hand sets you down at `◎`. Your safe moves are marked in green, and a turn toward a wall is marked on your own tile.
+
 | Key | What it does |
 |-|-|
 | Arrows, or w a s d | Spends a beat in that direction |
@@ -24,8 +27,16 @@ Couples repeat the figures that are spelled out beside the floor. Stand next to 
 | r | Restarts the room |
 | h | Gives a hint |
 | p or Esc | Opens the programme, where 1 to 7 begin a room |
+| e | In the programme, asks for an encore's number |
 | Enter | Leaves the programme, or goes on after a delivery |
 | q | Quits |
+
+## Encores
+Type a number from 1 to 999 and press Enter, or just press Enter for the lowest that you haven't delivered this evening. Backspace removes a digit, and Esc cancels. A number always gives the same ballroom, so you can swap numbers with other players. The best crossing takes 15 to 40 beats, and they come in threes:
+
+- **1, 4, 7 and so on** have couples in your way.
+- **2, 5, 8 and so on** add open floor, so you need a hand.
+- **3, 6, 9 and so on** add a change of partners and a chaperone too.
 
 ## What's proved
 These hold in any room and on any beat. They're about calls that return: it isn't proved that the game never panics or hangs.
@@ -36,23 +47,31 @@ These hold in any room and on any beat. They're about calls that return: it isn'
 - **Rides.** A hand that you take carries you beside its couple, whichever dance key you press, and lets go exactly when its figure ends. Every beat of the ride is clear.
 - **Your own steps.** A step is accepted exactly when it's the one that the beat demands, is clear, and keeps off the open floor. It spends one beat. Any other leaves you where you were, and stops the dance.
 - **Taking back.** It restores the crossing just as it was before the last move or misstep. Restarting puts you on the entrance, and hints and opening or closing the programme don't move you.
-- **Going on.** It puts you on the next room's entrance, or after the last room opens the programme.
+- **Going on.** It puts you on the entrance of the next room or encore, or after room 7 or encore 999 opens the programme.
+- **Choosing an encore.** Enter begins the one whose digits were typed, or with none the lowest that has no best crossing on record (1, if all have). A zero leaves you where you were.
+- **The same encore.** The room that you dance in is the one that's composed from that number alone, whatever you played before.
 - **Where you stand.** You're never in a wall, a pillar, another dancer or the chaperone's gaze, from the entrance on, whatever you have taken back.
 
 The proofs start from a room's floor and moves, once they've been read, and stop at the actions that the keys call in src/app.stet.
 
 ## What's checked as it runs
-Each room is checked at start-up, and the game doesn't start if one fails. It's proved that the room you're dancing in has passed both checks, and that passing means what's said here:
+Each of the seven rooms is checked at start-up, and the game doesn't start if one fails. An encore is checked as it's composed, and drafts are thrown away until one passes. It's proved that the room you're dancing in has passed both checks, and that passing means what's said here:
 
 - **A rehearsal.** The entrance is parquet, with nobody on it or watching it. However long the band plays, no dancer meets a wall, a pillar or another dancer.
 - **A route.** One is searched for, and then danced from the entrance to the `♥` by the rules above.
+
+An encore has two more checks, and it's proved that passing them means this:
+
+- **Its best crossing.** It can be crossed in the beats shown as best and no fewer, and that's 15 to 40.
+- **What's in the way.** Encores 1, 4, 7 and so on could be crossed in fewer beats without their couples, and 3, 6, 9 and so on without their chaperone.
 
 ## What's only tested
 Many of these are compared with a plain model of the rules, in src/model.tests, which shares no code with the game.
 
 - That a good figure or room is accepted, and that a change of partners has to name two of the room's couples.
-- That routes are the shortest, and that hints are right. They're compared with the model on random detours and dead ends, from every beat of each room's route, and in random rooms.
+- The rest of what NOTES.md says of encores: that each can be composed, has the bar, couples, names and features of its kind, needs a hand if it should, is unlike the others, appears within a second and fits the screen along its best crossing. All 999 are tried, and a fingerprint of their rooms shows if a change to the code alters one.
+- That the seven rooms' routes are the shortest, and that hints are right. They're compared with the model on random detours and dead ends, from every beat of each room's route, and in random rooms.
 - The reason that's given for a misstep. Offers and actions are compared with the model on every tile and beat of the seven rooms, and in random rooms.
-- The marks for your choices, the gaze and the end of a ride. They're compared with the model on random detours in the seven rooms.
+- The marks for your choices, the gaze and the end of a ride. They're compared with the model on random detours in the seven rooms and in some encores.
 - Reading the floor plans and the figures' notation.
-- Which key calls which action, the best crossings, and the rest of the screen.
+- Which key calls which action, typing a number, `--encore`, the record of your best crossings, and the rest of the screen.

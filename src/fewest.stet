@@ -80,6 +80,8 @@ fn outcome(room: Room, guest: Guest, action: Action) -> Guest? {
   }
 
   moved = guest.after(room, action) catch _ { return none }
+
+  // The rules allow no outcome but this one, so the search misses none.
   prove every next: Guest {
     if guest.becomes(room, action, next) { next == moved }
   } by {

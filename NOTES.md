@@ -1,20 +1,32 @@
 # Notes
 
 ## Open questions
-None.
+- Should a beat from which there's no way across be refused? The ticket lets the band come in on any of the seven, but rule 1 says that every ballroom can be crossed, and there would be no best to show. So for now it's refused. That's beats 2, 3, 5 and 6 in room 4, all but 1 and 5 in room 7, and at least one beat in 699 of the encores. A few encores, such as 28, can only be crossed from beat 1.
 
 ## Rules that must always hold
-1. Every ballroom that I'm offered can be crossed.
+1. Every ballroom that I'm offered can be crossed, from the beat on which the band comes in.
 2. A dancer offers me a hand only when the next whole figure is clear. That's one round from the beat that I'm on, which may be any beat.
 3. Once I take a hand, I'm carried until that figure ends, and nothing trips me on the way.
 4. Each figure is back in its starting pose after exactly its stated number of beats, and no sooner.
 5. Each dance key spends one beat, and on my own I only ever make the step that the beat demands.
 6. I never stand in a wall, a pillar or another dancer.
 7. The same number always gives me the same encore, on any run, whatever I played before.
-8. Every encore is of its kind, and I can cross it in the beats shown as best, and no fewer.
+8. Every encore is of its kind from beat 1, and I can cross it in the beats shown as best, and no fewer.
 9. The seven rooms play as they did before there were encores.
+10. The band's beat changes only the step that's demanded of me, and never what the dancers do.
+11. The best in the heading is the fewest beats for the crossing that I'm dancing.
+12. If I never choose a beat, I play just as I did before there was a choice.
+
+## The band's first beat
+- On the floor, 1 to 7 choose the beat of the bar on which the band comes in, and spend no beat. The choice is open, and the screen says so, while no beat has been danced and she hasn't broken step. Taking everything back opens it again. At other times those keys do nothing on the floor.
+- The bar keeps its order and its numbers. The first dance key spends the chosen beat, and beat 1 follows beat 7. Beats danced, figures and changes of partners are all counted from the start of the crossing.
+- The best in the heading, the verdict, the marks and the hints follow the chosen beat. Choosing one clears a hint.
+- A beat from which there's no way across is refused, and the band keeps the beat that it had. The refusal is shown where a hint would be, and lasts as long.
+- `r` and taking back keep the choice. Beginning a room or an encore in any other way, even the same one, brings the band in on beat 1.
+- Only a crossing from beat 1 counts toward the programme's bests and its encores delivered, and so toward which encore Enter alone begins. The programme's "at best" is always from beat 1.
 
 ## Encores
+- What's said here of their crossings is from beat 1. From another, the best may be under 15 beats or far over 40.
 - They're numbered 1 to 999. No two are alike, and none is one of the seven shifted or mirrored. Floors, entrances, goals, bars and figures all vary.
 - A bar has at least one glide, step and turn. There are two or three couples, with figures of 4 to 10 beats, not all of one length. The best crossing takes 15 to 40 beats.
 - Nobody in a room shares a name, and no two couples can show the same initials, even after a change of partners.

@@ -82,7 +82,7 @@ fn expect_choices_marked(frame: Frame, room: Room, now: State) {
   var safe = Set<Spot>(), breaking = Set<Spot>()
   for direction in Direction.all {
     var target = model.toward(now.spot, direction)
-    if room.bar[now.beat % 7] is :glide { target = model.toward(target, direction) }
+    if model.demand(room, now.beat) is :glide { target = model.toward(target, direction) }
     if now.held is not none or not is_inside(room, target) { continue }
 
     _ = model.after(room, now, :go(direction)) catch broke {
@@ -100,7 +100,7 @@ fn expect_choices_marked(frame: Frame, room: Room, now: State) {
 fn expect_turns_to_walls_marked(frame: Frame, room: Room, now: State) {
   for (direction, symbol) in [(Direction.north, "▲"), (:east, "►"), (:south, "▼"), (:west, "◄")] {
     is_safe = now.held is none
-      and room.bar[now.beat % 7] is :turn
+      and model.demand(room, now.beat) is :turn
       and not is_inside(room, model.toward(now.spot, direction))
       and model.choices(room, now).any(((action, _)) => action == :go(direction))
     found = [(0, 0), (3, 0), (0, 1), (3, 1)].flat_map(cell => marked(frame, cell, symbol).keys())

@@ -26,6 +26,9 @@ pub fn Guest.has_arrived(self, room: Room) -> Bool {
   @held is none and room.floor.ground(@pose.tile) is :goal
 }
 
+// Her first key spends the beat on which the band comes in, and beat 1 follows beat 7.
+spec fn Guest.demanded(self, room: Room) -> Footwork { room.bar[(room.first_beat - 1 + @beat) % 7] }
+
 spec fn is_danced(footwork: Footwork, before: Pose, toward: Direction, after: Pose) -> Bool {
   match footwork {
     :glide => after.facing == before.facing and is_away(before.tile, before.facing, 2, after.tile)
@@ -39,7 +42,7 @@ spec fn is_danced(footwork: Footwork, before: Pose, toward: Direction, after: Po
 // The beat allows a move that way, and it would meet nothing and keep off the open floor.
 spec fn Guest.may_go(self, room: Room, toward: Direction) -> Bool {
   facing = @pose.facing
-  (is_allowed, distance) = match room.bar[@beat % 7] {
+  (is_allowed, distance) = match @demanded(room) {
     :glide => (toward == facing, 2)
     :step => (true, 1)
     :turn => ((toward is :north | :south) == (facing is :east | :west), 0)
@@ -71,7 +74,7 @@ pub spec fn Guest.becomes(self, room: Room, action: Action, next: Guest) -> Bool
   if next.beat != @beat + 1 { return false }
   if @held is some(held) { return next.was_carried_by(room, held) }
   match action {
-    :go(toward) => next.held is none and is_danced(room.bar[@beat % 7], @pose, toward, next.pose)
+    :go(toward) => next.held is none and is_danced(@demanded(room), @pose, toward, next.pose)
     :take_hand => any hand: Hand {
       hand.is_first_due(room, @pose.tile.spot(), @beat) and next.was_carried_by(room, hand)
     }

@@ -3,6 +3,7 @@ import ./helpers {
 }
 import ./model
 import ./programme
+import ./room { BarBeat }
 
 const wide_floor = ".......\n.......\n.......\n.......\n......."
 
@@ -14,6 +15,13 @@ test "each beat of the bar demands its own step, and the eighth is the first aga
   expect danced(room, "eswss").pose == at(1, 3, :south)
   expect danced(room, "eswssnee").pose == at(3, 2, :east)
   expect danced(room, "eswssnee").beat == 8
+}
+
+test "her first key spends the beat on which the band comes in, and beat 1 follows beat 7" {
+  room = Room { ..empty_room(wide_floor, uneven_bar), first_beat: 6 }
+  expect danced(room, "e").pose == at(1, 0, :east) and danced(room, "e").beat == 1
+  expect danced(room, "es").pose == at(1, 0, :south)
+  expect danced(room, "ess").pose == at(1, 2, :south)
 }
 
 test "she can't glide sideways or backward, turn about, or sit out a turn" {
@@ -108,11 +116,11 @@ fn expect_beats_match(room: Room, beat: Size) {
 }
 
 test "every action matches the model, from every pose and beat of every ballroom" {
-  room = programme.errands()[each(0..7)].ballroom.room
+  room = Room { ..programme.errands()[each(0..7)].ballroom.room, first_beat: each(1..=7) }
   for beat in 0..room.period() { expect_beats_match(room, beat) }
 }
 
-test "every action matches the model in any room" (seed: u32, first_beat: u8) {
-  room = random_room(seed)
-  for beat in Int(first_beat)..Int(first_beat) + 14 { expect_beats_match(room, beat) }
+test "every action matches the model in any room" (seed: u32, first_beat: BarBeat, from: u8) {
+  room = Room { ..random_room(seed), first_beat }
+  for beat in Int(from)..Int(from) + 14 { expect_beats_match(room, beat) }
 }

@@ -3,7 +3,7 @@
 import ./dance { Action, Guest }
 import ./figure { Figure }
 import ./floor { Ground }
-import ./pose { Direction }
+import ./pose { Direction, Footwork }
 import ./room { Lead, Misstep, Room }
 
 // A column and a row.
@@ -175,9 +175,19 @@ fn carried(place: Room, now: State, held: (Size, Direction)) -> State {
   }
 }
 
+// Counts on from the beat on which the band comes in. Whole bars make no difference.
+pub fn demand(place: Room, danced: Int) -> Footwork {
+  var number: Int = place.first_beat
+  for _ in 0..danced % 7 {
+    number = if number == 7 { 1 } else { number + 1 }
+  }
+
+  place.bar[number - 1]
+}
+
 fn stepped(place: Room, now: State, direction: Direction) -> State {
   var next = State { ..now, beat: now.beat + 1 }
-  match place.bar[now.beat % 7] {
+  match demand(place, now.beat) {
     :glide if direction == now.facing => next.spot = toward(toward(now.spot, direction), direction)
     :step => next.spot = toward(now.spot, direction)
     // The directions are listed clockwise.

@@ -8,6 +8,9 @@ pub const beats_per_bar = 7
 
 pub type Bar = [Footwork; beats_per_bar]
 
+// A beat of the bar, by the number that the player sees.
+pub type BarBeat = Int where 1 <= it <= beats_per_bar
+
 // Only a gallant lead ever offers the guest a hand.
 pub data Lead { name: Text, is_gallant: Bool }
 
@@ -24,6 +27,7 @@ pub data Room {
   floor: Floor,
   entrance: Pose,
   bar: Bar,
+  first_beat: BarBeat = 1,  // The band comes in on this one. The dancers take no notice of it.
   couples: List<Couple> = [],
   exchange: Exchange? = none,
   chaperone: Chaperone? = none,
@@ -33,7 +37,11 @@ pub data Room {
 pub type Misstep = wrong_step | blocked | unescorted | no_hand | collided(couple: Size) | caught
 
 // In these methods, `beat` is the number of beats that the band has played so far.
-pub fn Room.next_footwork(self, beat: Int) -> Footwork { @bar[beat.floor_mod(beats_per_bar)] }
+pub fn Room.next_bar_beat(self, beat: Int) -> BarBeat {
+  (@first_beat - 1 + beat).floor_mod(beats_per_bar) + 1
+}
+
+pub fn Room.next_footwork(self, beat: Int) -> Footwork { @bar[@next_bar_beat(beat) - 1] }
 
 // Returns the figure of each couple, and then the chaperone's.
 pub fn Room.dancers(self) -> List<Figure> {

@@ -7,7 +7,6 @@ import ./crossing { Crossing }
 import ./dance_card
 import ./pose { Direction }
 import ./programme { Errand }
-import ./room { beats_per_bar }
 import ./words
 
 const min_columns = 80
@@ -181,7 +180,7 @@ fn bar_line(crossing: Crossing) {
   var runs = List<Run>()
   for index, footwork in crossing.room.bar {
     runs.push(
-      if index == crossing.guest.beat % beats_per_bar {
+      if index + 1 == crossing.room.next_bar_beat(crossing.guest.beat) {
         Run { text: "[{index + 1} {footwork.name}]", style: Style { ..heading, reverse: true } }
       } else {
         Run { text: " {index + 1} {footwork.name} " }

@@ -3,7 +3,8 @@ import ./crossing { Crossing, Hint }
 import ./dance { Action }
 import ./encore { Number, compose, last_number }
 import ./programme { Errand }
-import ./route { Ballroom }
+import ./room { BarBeat, Room }
+import ./route { Ballroom, NoRoute }
 
 // One of the seven rooms, by its place in `errands`, or an encore.
 pub type Place = room(Size) | encore(Number)
@@ -17,42 +18,54 @@ const max_digits = 3
 
 pub type Scene = floor | programme | asking(Request)
 
+// It's shown in place of the prompt, until the crossing changes.
+pub type Remark = hint(Hint) | no_way_from(BarBeat)
+
 pub type App {
   pub readonly errands: List<Errand>,
   pub readonly current: Place = :room(0),
-  // The last one that was begun. It's kept so that restarting needn't compose it again.
+  // The last one that was begun. It's kept for its words, and for the programme.
   pub readonly last_encore: Encore? = none,
+  // The current errand's, but with the band coming in on the beat that was chosen.
+  pub readonly ballroom: Ballroom,
   pub readonly crossing: Crossing,
-  pub readonly hint: Hint? = none,
+  pub readonly remark: Remark? = none,
   pub readonly scene: Scene = :programme,
-  // The player's shortest crossing of each room this evening.
+  // The player's shortest crossing of each room this evening, from beat 1.
   pub readonly best_beats: Map<Place, Int> = Map(),
 }
   // The room that's being danced is one that passed its checks.
+  claim @crossing.room == @ballroom.room
+  // Only the band's first beat can set it apart from the room that was begun.
   claim match @current {
-    :room(index) => index < @errands.size and @crossing.room == @errands[index].ballroom.room
+    :room(index) => index < @errands.size and is_danced_in(@errands[index], @crossing.room)
     :encore(number) => @last_encore is some(last)
       and last.number == number
-      and @crossing.room == last.errand.ballroom.room
+      and is_danced_in(last.errand, @crossing.room)
   }
   // An encore depends on its number alone, whatever was played before.
   claim if @last_encore is some(last) { last.errand == compose(last.number) }
   // Nothing else spends a beat, or moves her.
-  claim every method except [begin, begin_requested, go_on, play, take_back] {
+  claim every method except [begin, begin_requested, choose_beat, go_on, play, restart, take_back] {
     @crossing == old @crossing
   }
+
+spec fn is_danced_in(errand: Errand, room: Room) -> Bool {
+  room == Room { ..errand.ballroom.room, first_beat: room.first_beat }
+}
 
 pub fn App.new(take errands: List<Errand>) -> App {
   claim result.errands == errands
     and result.current == :room(0)
     and result.crossing.is_at_entrance()
 
-  crossing = Crossing.new(errands[0].ballroom)
-  App { errands, crossing }
+  ballroom = copy errands[0].ballroom
+  crossing = Crossing.new(ballroom)
+  App { errands, ballroom, crossing }
 }
 
 pub fn App.errand(self) -> read Errand {
-  claim result.ballroom.room == @crossing.room
+  claim is_danced_in(result, @crossing.room)
 
   if @current is :room(index) { return @errands[index] }
   some(last) = @last_encore else panic("an encore is kept when it's begun")
@@ -70,7 +83,7 @@ pub fn App.next_place(self) -> Place? {
 pub fn App.begin(edit self, place: Place) {
   claim @current == place and @crossing.is_at_entrance()
 
-  ballroom: Ballroom = match place {
+  @ballroom = match place {
     :room(index) => @errands[index].ballroom
     :encore(number) => {
       errand = if @last_encore is some(last) and last.number == number {
@@ -86,16 +99,34 @@ pub fn App.begin(edit self, place: Place) {
 
   @scene = :floor
   @current = place
-  @crossing = Crossing.new(ballroom)
-  @hint = none
+  @crossing = Crossing.new(@ballroom)
+  @remark = none
+}
+
+pub fn App.restart(edit self) {
+  @crossing = Crossing.new(@ballroom)
+  @remark = none
+}
+
+// Every ballroom that's offered can be crossed, so this refuses a beat from which this one can't.
+pub fn App.choose_beat(edit self, first_beat: BarBeat) {
+  if not @crossing.is_unstarted() { return }
+  @ballroom = Ballroom.new(Room { ..@crossing.room, first_beat }) catch e {
+    if e is not NoRoute(_) { panic("the band's beat has moved a dancer") }
+    @remark = :no_way_from(first_beat)
+    return
+  }
+
+  @crossing = Crossing.new(@ballroom)
+  @remark = none
 }
 
 pub fn App.play(edit self, action: Action) {
   claim (old @crossing).plays_to(action, @crossing)
 
   @crossing.play(action)
-  @hint = none
-  if @crossing.is_delivered() {
+  @remark = none
+  if @crossing.is_delivered() and @crossing.room.first_beat == 1 {
     edit best = @best_beats.get_or_insert(@current, @crossing.guest.beat)
     best = min(best, @crossing.guest.beat)
   }
@@ -105,10 +136,10 @@ pub fn App.take_back(edit self) {
   claim (old @crossing).takes_back_to(@crossing)
 
   @crossing.take_back()
-  @hint = none
+  @remark = none
 }
 
-pub fn App.ask_for_hint(edit self) { @hint = @crossing.hint() }
+pub fn App.ask_for_hint(edit self) { @remark = @crossing.hint().map(hint => Remark.hint(hint)) }
 
 pub fn App.go_on(edit self) {
   // It begins the next room or encore. After the last of either, it opens the programme and leaves

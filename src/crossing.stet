@@ -75,6 +75,9 @@ pub fn Crossing.is_delivered(self) -> Bool { @guest.has_arrived(@room) }
 
 pub fn Crossing.is_dancing(self) -> Bool { @misstep is none and not @is_delivered() }
 
+// No beat has been danced and she hasn't broken step, or all of that has been taken back.
+pub fn Crossing.is_unstarted(self) -> Bool { @guest.beat == 0 and @misstep is none }
+
 pub fn Crossing.play(edit self, action: Action) {
   claim (old self).plays_to(action, self)
 

@@ -7,6 +7,7 @@ import ./route { Ballroom }
 
 // `advice` introduces what's new in the room, and `note` is shown once it has been delivered.
 pub data Errand { title: Text, advice: Text, note: Text, ballroom: Ballroom }
+  where ballroom.room.first_beat == 1
 
 // Fails if a figure doesn't return on its stated beat, or a room has a flaw or no route.
 pub fn errands() -> List<Errand> {

@@ -7,6 +7,7 @@ import ./crossing { Crossing }
 import ./dance_card
 import ./pose { Direction }
 import ./programme { Errand }
+import ./room { beats_per_bar }
 import ./words
 
 const min_columns = 80
@@ -137,9 +138,13 @@ fn ballroom_keys(edit app: App) {
     if ui.is_pressed(arrow) or ui.is_pressed(:char(letter)) { app.play(:go(direction)) }
   }
 
+  for beat in 1..=beats_per_bar {
+    if ui.is_pressed(:char(Char(u8('0') + u8(beat)))) { app.choose_beat(beat) }
+  }
+
   if ui.is_pressed(:char(' '), help: "take a hand") { app.play(:take_hand) }
   if ui.is_pressed(:char('u'), help: "undo") or is_backspace_pressed() { app.take_back() }
-  if ui.is_pressed(:char('r'), help: "restart") { app.begin(app.current) }
+  if ui.is_pressed(:char('r'), help: "restart") { app.restart() }
   if ui.is_pressed(:char('h'), help: "hint") { app.ask_for_hint() }
   if ui.is_pressed(:char('p'), help: "programme") or ui.is_pressed(:escape) { app.open_programme() }
   if app.crossing.is_delivered() and ui.is_pressed(:enter) { app.go_on() }
@@ -161,7 +166,7 @@ fn ballroom_screen(app: App) {
 
     ui.label(title, style: heading)
     ui.spacer()
-    ui.label("{words.beats(app.crossing.guest.beat)} danced, {errand.ballroom.route.size} at best")
+    ui.label("{words.beats(app.crossing.guest.beat)} danced, {app.ballroom.route.size} at best")
   })
 
   bar_line(app.crossing)
@@ -200,14 +205,18 @@ fn floor_panel(crossing: Crossing) {
 
 fn status(app: App) {
   if app.crossing.is_delivered() {
-    ui.text(words.verdict(app.crossing.guest.beat, app.errand().ballroom.route.size), style: Style {
+    ui.text(words.verdict(app.crossing.guest.beat, app.ballroom.route.size), style: Style {
       color: safe_color,
     })
 
     ui.text("The note says: “{app.errand().note}”", style: heading)
     ui.text(way_on(app.current, is_last: app.next_place() is none))
-  } else if app.hint is some(hint) {
+  } else if app.remark is some(:hint(hint)) {
     ui.text(words.hint_text(hint), style: Style { color: gold })
+  } else if app.remark is some(:no_way_from(refused)) {
+    ui.text(words.refusal(refused, app.crossing.room.first_beat), style: Style {
+      color: danger_color,
+    })
   } else {
     color = if app.crossing.misstep is not none { danger_color } else { :usual }
     ui.text(words.prompt(app.crossing), style: Style { color, bold: true })

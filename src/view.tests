@@ -131,7 +131,7 @@ fn follow_hints(edit session: ui.Session, edit app: App) -> Text {
   expect not render(edit session, edit app).contains("…")
 
   var pressed = ""
-  for _ in 0..app.errand().ballroom.route.size {
+  for _ in 0..app.ballroom.route.size {
     session.send_keys("h")
     hinted = render(edit session, edit app)
     (_, key) =
@@ -270,7 +270,7 @@ fn Evening.press(edit self, keys: Str) -> Text {
 }
 
 fn Evening.deliver(edit self) {
-  _ = @press(@app.errand().ballroom.route.map(action => "{keys_for(action)[0]}").join(""))
+  _ = @press(@app.ballroom.route.map(action => "{keys_for(action)[0]}").join(""))
   expect @app.crossing.is_delivered()
 }
 
@@ -391,4 +391,106 @@ test "a beat that's danced on a small screen is shown once it's enlarged" {
   _ = evening.press("w")
   evening.session.resize((80, 24))
   expect evening.press("") == screen_after("w", 7) and evening.press("").contains("1 beat danced")
+}
+
+// Whether the bar marks that beat, and the heading has those counts.
+fn shows(screen: Str, marked: Str, danced: Int, best: Int) -> Bool {
+  screen.lines()[0].ends_with(" {danced.with_noun("beat", "beats")} danced, {best} at best")
+    and screen.lines()[1].contains("[{marked}]")
+}
+
+test "a crossing from beat 2 has its own best, goes on to beat 1 of the next room, and isn't recorded" {
+  var evening = Evening {}
+  expect shows(evening.press("\r2"), "2 step", 0, 12)
+  expect evening.press("ddwwdddddssd")
+    .contains("Delivered in 12 beats. Nobody could do it in fewer!")
+
+  next = evening.press("\r")
+  expect next.starts_with("2. The Long Gallery") and shows(next, "1 glide", 0, 23)
+  expect not evening.press("p").contains("♥")
+}
+
+test "a beat can be chosen only before she dances or breaks step, and u and r keep it" {
+  var evening = Evening {}
+  expect shows(evening.press("\r5"), "5 glide", 0, 19)
+
+  glided = evening.press("d")
+  expect evening.app.crossing.guest.pose == helpers.at(2, 2, :east)
+  expect evening.press("3") == glided and shows(glided, "6 step", 1, 19)
+  expect shows(evening.press("uu"), "5 glide", 0, 19)
+
+  chosen = evening.press("4")
+  broken = evening.press("d")
+  expect shows(chosen, "4 turn", 0, 14) and broken.contains("You broke step")
+  expect evening.press("2") == broken
+  expect evening.press(each("r", "u")) == chosen
+  expect shows(evening.press("2"), "2 step", 0, 12)
+}
+
+test "choosing beat 1 again is like never having chosen" {
+  expect screen_after("21") == screen_after("")
+  expect screen_after("21{anteroom_route}p").contains("The Anteroom            ♥ in 13, 13 at best")
+}
+
+test "a quicker crossing from another beat leaves the programme's best alone" {
+  expect screen_after("{anteroom_route}r2ddwwdddddssdp") == screen_after("{anteroom_route}p")
+}
+
+test "the verdict on a slower crossing names the best from the chosen beat" {
+  var evening = Evening {}
+  _ = evening.press("\r2ws")
+  while evening.app.crossing.hint() is some(:play(action, _)) {
+    _ = evening.press(keys_for(action)[0])
+  }
+
+  expect evening.press("").contains("It can be done in 12.")
+}
+
+test "the couples and their change of partners take no notice of the band's beat" {
+  var evening = Evening {}
+  before = evening.press("5")
+  chosen = evening.press("3")
+  expect shows(chosen, "3 turn", 0, 21) and chosen.contains("partners in 8 beats")
+
+  // She and her marks are above these rows of the floor, and the couples are in them.
+  expect chosen.lines()[9..18] == before.lines()[9..18]
+
+  _ = follow_hints(edit evening.session, edit evening.app)
+  expect evening.press("").contains("Delivered in 21 beats. Nobody could do it in fewer!")
+}
+
+test "the programme keeps the chosen beat, unless it begins a room" {
+  var evening = Evening {}
+  chosen = evening.press("32")
+  expect shows(chosen, "2 step", 0, 35)
+  expect evening.press(each("0", "8", "9", "p\r", "pe4\x1b\r")) == chosen
+  expect shows(evening.press("p3"), "1 glide", 0, 15)
+}
+
+test "an encore from another beat may take over 40, and doesn't count as delivered" {
+  var evening = Evening {}
+  evening.app.begin(:encore(15))
+  begun = evening.press("")
+  expect shows(begun, "1 step", 0, 38) and shows(evening.press("7"), "7 step", 0, 86)
+
+  _ = follow_hints(edit evening.session, edit evening.app)
+  expect evening.press("").contains("Delivered in 86 beats. Nobody could do it in fewer!")
+  expect evening.press("p").contains("0 encores delivered") and not evening.press("").contains("♥")
+  expect evening.press("e15\r") == begun
+}
+
+test "choosing a beat clears the hint, but a digit that does nothing leaves it" {
+  expect screen_after("h2") == screen_after("2")
+  expect screen_after("2h").contains("You can be there in 12 beats.")
+  expect screen_after("dh2") == screen_after("dh")
+}
+
+test "a beat with no way across is refused, and the band keeps the one that it had" {
+  refused = each(2, 3, 5, 6)
+  screen = screen_after("4{refused}", 4)
+  expect shows(screen, "4 step", 0, 37) and not screen.contains("…")
+  expect screen.contains("no way across from beat {refused}, so the band still comes in on beat 4.")
+
+  next = each("h", "r", "u", "w", "7")
+  expect screen_after("4{refused}{next}", 4) == screen_after("4{next}", 4)
 }

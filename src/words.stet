@@ -3,7 +3,7 @@ import ./crossing { Crossing, Hint }
 import ./dance { Action, Guest }
 import ./hand { within_reach }
 import ./pose { Direction, Footwork }
-import ./room { Misstep, Room }
+import ./room { BarBeat, Misstep, Room }
 
 pub fn prompt(crossing: Crossing) -> Text {
   room = crossing.room
@@ -86,6 +86,10 @@ table key_for(action: Action) -> Str {
   :go(:south) => "↓"
   :go(:west)  => "←"
   :take_hand  => "Space"
+}
+
+pub fn refusal(refused: BarBeat, kept: BarBeat) -> Text {
+  "There's no way across from beat {refused}, so the band still comes in on beat {kept}."
 }
 
 pub fn verdict(spent: Int, fewest: Int) -> Text {

@@ -177,6 +177,10 @@ fn ballroom_screen(app: App) {
 
   status(app)
   ui.spacer()
+  if app.crossing.is_unstarted() {
+    ui.label("Press 1 to 7 to choose the beat on which the band comes in.", style: muted)
+  }
+
   if not app.crossing.is_delivered() { ui.text(errand.advice, style: muted) }
 }
 

@@ -494,3 +494,22 @@ test "a beat with no way across is refused, and the band keeps the one that it h
   next = each("h", "r", "u", "w", "7")
   expect screen_after("4{refused}{next}", 4) == screen_after("4{next}", 4)
 }
+
+test "the keys 1 to 7 are mentioned just while the choice is open" {
+  expect screen_after(each("", "2", "h", "du", "wu", "dr")).contains("Press 1 to 7")
+  expect not screen_after(each("d", "w", "dwu", "p", anteroom_route)).contains("Press 1 to 7")
+}
+
+test "every room and encore fits 80 by 24 while the choice is open, whichever beat is asked for" {
+  var evening = Evening {}
+  number = each(0..7 + 999)
+  evening.app.begin(if number < 7 { :room(number) } else { :encore(number - 6) })
+  advice = evening.app.errand().advice
+  for key in "1234567".chars {
+    screen = evening.press("{key}")
+    expect screen.contains("Press 1 to 7")
+      and screen.contains("q quit")
+      and not screen.contains("…")
+    expect screen.words().list().join(" ").contains(advice)
+  }
+}

@@ -1,3 +1,7 @@
+import ./model
+
+const errands = programme.errands()
+
 test "the first undelivered encore is the lowest, or 1 if they've all been delivered" {
   var app = App.new(programme.errands())
   for number in 1..=999 {
@@ -6,4 +10,20 @@ test "the first undelivered encore is the lowest, or 1 if they've all been deliv
   }
 
   expect app.first_undelivered() == 1 and app.encores_delivered() == 999
+}
+
+test "in every room and encore, a beat has the model's best, or is refused if the model has none" {
+  var app = App.new(errands)
+  number = each(0..7 + 999)
+  app.begin(if number < 7 { :room(number) } else { :encore(number - 6) })
+  for first_beat in 1..=7 {
+    before = copy app
+    room = Room { ..app.errand().ballroom.room, first_beat }
+    app.choose_beat(first_beat)
+    if model.best_crossing(room) is some(best) {
+      expect app.crossing.room == room and app.ballroom.route.size == best and app.remark is none
+    } else {
+      expect app == App { ..before, remark: :no_way_from(first_beat) }
+    }
+  }
 }

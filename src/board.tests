@@ -3,7 +3,7 @@ import ./encore
 import ./helpers { actions, at, couple, empty_room, ferry_room, uneven_bar, watched_room }
 import ./model { Spot, State }
 import ./programme
-import ./route { Ballroom }
+import ./route { Ballroom, NoRoute }
 
 fn drawn(room: Room, letters: Str) -> List<Text> {
   var crossing = Crossing.new(Ballroom.new(room))
@@ -126,26 +126,33 @@ fn expect_ride_marked(frame: Frame, room: Room, now: State) {
   expect marked(frame, (0, 1), "◎").keys() == if last.spot == now.spot { [] } else { [last.spot] }
 }
 
+fn expect_detour_marked(ballroom: Ballroom, edit rng: random.Rng) {
+  (room, route) = (ballroom.room, ballroom.route)
+  var crossing = Crossing.new(ballroom)
+  for action in route[..rng.below(route.size)] { crossing.play(action) }
+
+  for _ in 0..20 {
+    if crossing.is_delivered() { break }
+    (frame, now) = (picture(crossing), model.state_of(crossing.guest))
+    expect marked(frame, (1, 0), "@") == Set.of([now.spot])
+    expect_choices_marked(frame, room, now)
+    expect_turns_to_walls_marked(frame, room, now)
+    expect_gaze_marked(frame, room, now)
+    expect_ride_marked(frame, room, now)
+
+    (action, _) = rng.choice(model.choices(room, now)) else break
+    crossing.play(action)
+  }
+}
+
 test "the marks tell the truth, on detours from any beat of every room's route and an encore's" (
   seed: u32,
 ) {
   var rng = random.new(seed)
   for errand in errands + [encore.compose(1 + rng.below(999))] {
-    (room, route) = (errand.ballroom.room, errand.ballroom.route)
-    var crossing = Crossing.new(errand.ballroom)
-    for action in route[..rng.below(route.size)] { crossing.play(action) }
+    expect_detour_marked(errand.ballroom, edit rng)
 
-    for _ in 0..20 {
-      if crossing.is_delivered() { break }
-      (frame, now) = (picture(crossing), model.state_of(crossing.guest))
-      expect marked(frame, (1, 0), "@") == Set.of([now.spot])
-      expect_choices_marked(frame, room, now)
-      expect_turns_to_walls_marked(frame, room, now)
-      expect_gaze_marked(frame, room, now)
-      expect_ride_marked(frame, room, now)
-
-      (action, _) = rng.choice(model.choices(room, now)) else break
-      crossing.play(action)
-    }
+    room = Room { ..errand.ballroom.room, first_beat: 2 + rng.below(6) }
+    expect_detour_marked(Ballroom.new(room) catch NoRoute(_) { continue }, edit rng)
   }
 }

@@ -113,6 +113,22 @@ test "hints are the best there are, on detours from every beat of every room's r
   expect hints.any(((_, hint)) => hint is :take_back(beats) and beats >= 2)
 }
 
+test "hints are the best there are when the band comes in on another beat" {
+  room = Room { ..programme.errands()[each(0..7)].ballroom.room, first_beat: each(2..=7) }
+  distances = Distances(room)
+  if distances.from(model.state_of(Guest.new(room))) is none {
+    expect Ballroom.new(room) fails NoRoute {}
+    return
+  }
+
+  ballroom = Ballroom.new(room)
+  var crossing = Crossing.new(ballroom)
+  for action in ballroom.route {
+    _ = wander(crossing, distances, crossing.guest.beat)
+    crossing.play(action)
+  }
+}
+
 test "an orderly room is refused only if it has no route, and its hints are the best there are" {
   for seed in u32(0)..1000 {
     room = random_room(seed)

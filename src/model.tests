@@ -270,3 +270,25 @@ pub fn fewest_beats(place: Room, limit: Int) -> Int? {
 
   none
 }
+
+// Follows every way that she can dance, until she arrives or there's nowhere new to be.
+pub fn best_crossing(place: Room) -> Int? {
+  (start, length) = (place.entrance, cycle(place))
+  var states: List<State> = [
+    State { spot: (start.tile.column, start.tile.row), facing: start.facing, beat: 0 },
+  ]
+
+  var seen = Set.of(states), beats = 0
+  while not states.is_empty() {
+    if states.any(now => has_arrived(place, now)) { return beats }
+    reached = states.flat_map(now => choices(place, now).map(((_, next)) => folded(next, length)))
+    states = []
+    for next in reached {
+      if seen.add(next) { states.push(next) }
+    }
+
+    beats += 1
+  }
+
+  none
+}

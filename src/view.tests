@@ -4,7 +4,7 @@ import ./dance { Action }
 import ./floor { Floor }
 import ./helpers { ferry_room }
 import ./model
-import ./room { Room }
+import ./room { BarBeat, Room }
 import ./route { Ballroom }
 
 const errands = programme.errands()
@@ -195,7 +195,11 @@ fn Expected.press(edit self, room: Room, edit rng: random.Rng) -> Text {
       self = Expected { trail: @trail[..1] }
       "r"
     }
-    1..=3 => ["h", "x", "1", "\t", "pdu \r", "pp"][rng.below(6)]
+    1..=3 => {
+      // Any beat's key does nothing once the choice is closed, and the chosen one's never does.
+      digit: Int = if @is_stopped or @trail.size > 1 { 1 + rng.below(7) } else { room.first_beat }
+      ["h", "x", "{digit}", "\t", "pdu \r", "pp"][rng.below(6)]
+    }
     4..=13 => {
       if not @is_stopped and @trail.size > 1 { _ = @trail.pop() }
       @is_stopped = false
@@ -214,10 +218,15 @@ fn Expected.press(edit self, room: Room, edit rng: random.Rng) -> Text {
   }
 }
 
-test "the keys move her as the model does, from any beat of any room's route" (seed: u32) {
+test "the keys move her as the model does, from any beat of any room's route" (
+  seed: u32,
+  first_beat: BarBeat,
+) {
   var app = App.new(errands), session = ui.Session.new((80, 24)), rng = random.new(seed)
   app.begin(:room(rng.below(errands.size)))
-  ballroom = copy app.errand().ballroom
+  session.send_keys("{first_beat}")
+  _ = render(edit session, edit app)
+  ballroom = copy app.ballroom
   var expected = Expected { trail: [model.state_of(app.crossing.guest)] }
   for beat, action in ballroom.route[..rng.between(0, ballroom.route.size)] {
     session.send_keys(keys_for(action)[0])

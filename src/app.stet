@@ -49,15 +49,19 @@ pub type App {
   claim every method except [begin, begin_requested, choose_beat, go_on, play, restart, take_back] {
     @crossing == old @crossing
   }
+  // Only a key that's danced can set a record.
+  claim every method except [play] { identical(@best_beats, old @best_beats) }
 
 spec fn is_danced_in(errand: Errand, room: Room) -> Bool {
   room == Room { ..errand.ballroom.room, first_beat: room.first_beat }
 }
 
+spec fn App.has_begun(self, place: Place) -> Bool {
+  @current == place and @crossing.is_at_entrance() and @crossing.room.first_beat == 1
+}
+
 pub fn App.new(take errands: List<Errand>) -> App {
-  claim result.errands == errands
-    and result.current == :room(0)
-    and result.crossing.is_at_entrance()
+  claim result.errands == errands and result.has_begun(:room(0))
 
   ballroom = copy errands[0].ballroom
   crossing = Crossing.new(ballroom)
@@ -81,7 +85,7 @@ pub fn App.next_place(self) -> Place? {
 }
 
 pub fn App.begin(edit self, place: Place) {
-  claim @current == place and @crossing.is_at_entrance()
+  claim @has_begun(place)
 
   @ballroom = match place {
     :room(index) => @errands[index].ballroom
@@ -104,12 +108,27 @@ pub fn App.begin(edit self, place: Place) {
 }
 
 pub fn App.restart(edit self) {
+  claim @current == old @current and @crossing.room == old @crossing.room
+  claim @crossing.is_at_entrance()
+
   @crossing = Crossing.new(@ballroom)
   @remark = none
 }
 
 // Every ballroom that's offered can be crossed, so this refuses a beat from which this one can't.
 pub fn App.choose_beat(edit self, first_beat: BarBeat) {
+  // Once she has danced or broken step, it does nothing. Until then, either the band takes that
+  // beat, or it's refused and nothing else changes.
+  claim if old @crossing.guest.beat > 0 or old @crossing.misstep is not none {
+    identical(self, old self)
+  } else if @remark is none {
+    @crossing.room == Room { ..old @crossing.room, first_beat } and @crossing.is_at_entrance()
+  } else {
+    identical(self, App { ..old self, remark: :no_way_from(first_beat) })
+  }
+
+  claim @current == old @current
+
   if not @crossing.is_unstarted() { return }
   @ballroom = Ballroom.new(Room { ..@crossing.room, first_beat }) catch e {
     if e is not NoRoute(_) { panic("the band's beat has moved a dancer") }
@@ -123,6 +142,19 @@ pub fn App.choose_beat(edit self, first_beat: BarBeat) {
 
 pub fn App.play(edit self, action: Action) {
   claim (old @crossing).plays_to(action, @crossing)
+
+  // A delivery from beat 1 is recorded if it's her best in that room, and nothing else is.
+  claim every place: Place {
+    record = (old @best_beats).get(place)
+    counts = place == @current
+      and @crossing.guest.is_at_goal(@crossing.room)
+      and @crossing.room.first_beat == 1
+    if counts and not (record is some(earlier) and earlier < @crossing.guest.beat) {
+      @best_beats.get(place) == @crossing.guest.beat
+    } else {
+      @best_beats.get(place) == record
+    }
+  }
 
   @crossing.play(action)
   @remark = none
@@ -145,10 +177,8 @@ pub fn App.go_on(edit self) {
   // It begins the next room or encore. After the last of either, it opens the programme and leaves
   // her where she is.
   claim match old @current {
-    :room(index) if index + 1 < @errands.size =>
-      @current == :room(index + 1) and @crossing.is_at_entrance()
-    :encore(number) if number < 999 =>
-      @current == :encore(number + 1) and @crossing.is_at_entrance()
+    :room(index) if index + 1 < @errands.size => @has_begun(:room(index + 1))
+    :encore(number) if number < 999 => @has_begun(:encore(number + 1))
     else => @scene == :programme and @current == old @current and @crossing == old @crossing
   }
 
@@ -186,7 +216,7 @@ pub fn App.begin_requested(edit self) {
   }
 
   claim if asked is some(wanted) and 1 <= wanted <= 999 {
-    @current == :encore(wanted) and @crossing.is_at_entrance()
+    @has_begun(:encore(wanted))
   } else {
     @current == old @current and @crossing == old @crossing
   }

@@ -1,7 +1,7 @@
 // The rules for one beat of the guest's crossing.
 import ./hand { Hand }
-import ./pose { Direction, Footwork, Move, Path, Pose, is_away }
-import ./room { Misstep, Room }
+import ./pose { Direction, Footwork, Move, Path, Pose, Spot, is_away }
+import ./room { BarBeat, Misstep, Room }
 
 // `beat` is the number of beats that she has spent.
 pub type Guest { pub readonly pose: Pose, pub readonly beat: Size, pub readonly held: Hand? = none }
@@ -85,6 +85,27 @@ pub spec fn Guest.becomes(self, room: Room, action: Action, next: Guest) -> Bool
 pub proof fn has_one_outcome(room: Room, guest: Guest, action: Action, one: Guest, other: Guest) {
   require guest.becomes(room, action, one), guest.becomes(room, action, other)
   claim one == other
+}
+
+// Wherever the band comes in, the same leads are with the same couples, the same spots are taken,
+// watched or clear, and the same hands are due. Figures aren't told about the band at all.
+pub proof fn dancers_ignore_the_band(room: Room, first_beat: BarBeat, beat: Int) {
+  spec moved = Room { ..room, first_beat }
+  claim every couple: Int { moved.lead_of(couple, beat) == room.lead_of(couple, beat) }
+  claim every spot: Spot {
+    moved.is_vacant(spot, beat, none) == room.is_vacant(spot, beat, none)
+      and moved.is_watched(spot, beat) == room.is_watched(spot, beat)
+  }
+
+  claim every path: Path {
+    moved.is_clear(path, beat, none) == room.is_clear(path, beat, none)
+  }
+
+  claim every hand: Hand {
+    every spot: Spot {
+      hand.is_due(moved, spot, beat) == hand.is_due(room, spot, beat)
+    }
+  }
 }
 
 // If she holds a hand, she's beside its couple, and the way is clear until its figure ends.

@@ -67,9 +67,8 @@ pub fn compose(number: Number) -> Errand uses nothing {
   kind = kind_of(number)
   var rng = random.new(number)
   loop {
-    (room, best) = attempt(edit rng, kind) else continue
+    (room, _) = attempt(edit rng, kind) else continue
     ballroom = Ballroom.new(room) catch _ { panic("a room that was crossed has no route") }
-    if ballroom.route.size != best { panic("the two searches disagree") }
     return Errand {
       title: "Encore {number}",
       advice: advice_for(kind),

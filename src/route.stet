@@ -1,15 +1,17 @@
 // Finds a way across a room, and checks each room for one before it's offered.
 import ./dance { Action, Guest, all_actions }
+import ./fewest { fewest_beats, is_best_crossing }
 import ./hand { Hand }
 import ./pose { Pose }
 import ./rehearsal { has_orderly_dancers, has_safe_entrance, rehearse }
 import ./room { Room }
 
-// A room that passed its rehearsal, with a route across it. The game can be played in nothing else.
+// A room that passed its rehearsal, with a shortest route. The game can be played in nothing else.
 pub type Ballroom { pub readonly room: Room, pub readonly route: List<Action> }
   claim has_safe_entrance(@room) and has_orderly_dancers(@room)
   claim crosses(@room, @route)
   claim leads_across(@room, Guest.new(@room), @route)
+  claim is_best_crossing(@room, @route.size)
 
 // By the rules, she can dance the whole route, and it's over just as she arrives.
 spec fn leads_across(room: Room, guest: Guest, route: [Action]) -> Bool {
@@ -27,6 +29,7 @@ pub fn Ballroom.new(take room: Room) -> Ballroom {
   rehearse(room)
   route = shortest(room, Guest.new(room)) else fail NoRoute {}
   if not crosses(room, route) { panic("the search found a route that can't be danced") }
+  if fewest_beats(room, route.size) != route.size { panic("the two searches disagree") }
   Ballroom { room, route }
 }
 

@@ -33,6 +33,15 @@ fn session<E>(command: exec.Command, play: fn(net.Conn, edit tui.Pane) fails E) 
   if not exec.wait_for_end(child) is :exited(0) { panic("it didn't end cleanly") }
 }
 
+fn follow_hint(terminal: net.Conn, edit screen: tui.Pane, beats_left: Int) {
+  terminal.add("h".bytes)
+  wait_for(terminal, edit screen, "You can be there in {beats_left} beat")
+  shown = screen.frame(0).text()
+  for (name, key) in [("↑", "w"), ("←", "a"), ("↓", "s"), ("→", "d"), ("Space", " ")] {
+    if shown.contains("Hint: press {name}") { terminal.add(key.bytes) }
+  }
+}
+
 fn main() {
   program = Env.get("PROGRAM") else panic("PROGRAM isn't set")
   session("{program}", (terminal, edit screen) => {
@@ -50,5 +59,16 @@ fn main() {
       waited = Clock.monotonic() - asked
       if waited > 1s { panic("encore {number} took {waited} to appear") }
     }
+  })
+
+  // No crossing from any beat is longer than this one.
+  session("{program} --encore 363", (terminal, edit screen) => {
+    wait_for(terminal, edit screen, "36 at best")
+    terminal.add("2".bytes)
+    wait_for(terminal, edit screen, "no way across from beat 2")
+    terminal.add("6".bytes)
+    wait_for(terminal, edit screen, "394 at best")
+    for left in reverse 1..=394 { follow_hint(terminal, edit screen, left) }
+    wait_for(terminal, edit screen, "Delivered in 394 beats. Nobody could do it in fewer!")
   })
 }

@@ -45,30 +45,28 @@ Type a number from 1 to 999 and press Enter, or just press Enter for the lowest 
 - **3, 6, 9 and so on** add a change of partners and a chaperone too.
 
 ## What's proved
-These hold in any room and on any beat, wherever the band came in. They're about calls that return: it isn't proved that the game never panics or hangs.
+These rules hold in any room and on any beat, wherever the band came in. The proofs don't cover reading a room's plan and figures, reading your keys or drawing the screen, which are only tested. Nor is it proved that the game never crashes or hangs.
 
 - **Figures.** Every figure is in its starting pose after exactly its stated number of beats, and at no beat in between.
 - **Partners.** Two couples that change partners do so each time that their figures end together, and at no other time.
 - **Offers.** A hand is offered exactly when you're beside a lead marked `+`, holding no hand, and the next whole figure is clear. Clear means that you'd meet no wall, pillar, other dancer or gaze, counting the middle of each glide and passing through someone. If two leads could offer, the one who is listed first does.
 - **Rides.** A hand that you take carries you beside its couple, whichever dance key you press, and lets go exactly when its figure ends. Every beat of the ride is clear.
 - **Your own steps.** A step is accepted exactly when it's the one that the beat demands, is clear, and keeps off the open floor. It spends one beat. Any other leaves you where you were, and stops the dance.
-- **Choosing a beat.** Once you've danced or broken step, it does nothing. Until then, either the band comes in on that beat of the same room, with you on the entrance, or it's refused and nothing else changes. Your first key spends that beat, and beat 1 follows beat 7.
+- **Choosing a beat.** Once you've danced or broken step, it does nothing. Until then, either the band comes in on that beat of the same room, with you on the entrance, or it's refused and nothing else changes. Your first dance key spends the beat on which the band comes in, and beat 1 follows beat 7. A beat is refused only if there's no way across from it, but that part is only tested.
 - **Only the band moves.** Its beat makes no difference to where the dancers are, who leads whom, what the chaperone sees or which hands are offered.
 - **Your bests.** A delivery from beat 1 is recorded if it's your best in that room or encore. Nothing else changes the record.
 - **Taking back.** It restores the crossing just as it was before the last move or misstep. Restarting puts you on the entrance and keeps the band's beat, and hints and opening or closing the programme don't move you.
-- **Going on.** It puts you on the entrance of the next room or encore, or after room 7 or encore 999 opens the programme. Going on, like beginning any room or encore, brings the band in on beat 1.
-- **Choosing an encore.** Enter begins the one whose digits were typed, or with none the lowest that has no best crossing on record (1, if all have). A zero leaves you where you were.
+- **Going on.** It puts you on the entrance of the next room or encore. After room 7 or encore 999, it opens the programme instead. Going on, like beginning any room or encore, brings the band in on beat 1.
+- **Choosing an encore.** Enter begins the one whose number you typed. If you typed nothing, it begins the lowest that you haven't delivered from beat 1 this evening, or encore 1 if you've delivered them all. A zero leaves you where you were.
 - **The same encore.** Apart from the band's beat, the room that you dance in is the one that's composed from that number alone, whatever you played before.
 - **Where you stand.** You're never in a wall, a pillar, another dancer or the chaperone's gaze, from the entrance on, whatever you have taken back.
-
-The proofs start from a room's floor and moves, once they've been read, and stop at the actions that the keys call in src/app.stet.
 
 ## What's checked as it runs
 Each of the seven rooms is checked at start-up, and the game doesn't start if one fails. An encore is checked as it's composed, and drafts are thrown away until one passes. Either is checked again when you choose a beat. It's proved that the room you're dancing in, from that beat, has passed these checks, and that passing means what's said here:
 
 - **A rehearsal.** The entrance is parquet, with nobody on it or watching it. However long the band plays, no dancer meets a wall, a pillar or another dancer.
 - **A route.** One is searched for, and then danced from the entrance to the `♥` by the rules above.
-- **Its best crossing.** No crossing has fewer beats than that route, whose length is the best in the heading.
+- **Its best crossing.** No crossing from that beat is shorter than that route. The heading shows its length as the best, which like the rest of the screen is only tested.
 
 An encore has two more checks, from beat 1, and it's proved that passing them means this:
 

@@ -3,6 +3,8 @@ import random
 import sockets { FakeSignals }
 import system { FakeEnv, FakeLog, FakeStdin, FakeStdout }
 import unix { FakeTerminal }
+import extra/tui { Frame }
+import ./screens { styles_of }
 
 with Env = FakeEnv.new(),
   Log = FakeLog.new(),
@@ -93,4 +95,18 @@ test "--help names --encore and its range" {
   }
 
   panic("there was no help")
+}
+
+// Returns the screen as it was just before the program left it.
+fn last_screen() -> Frame { screens.shown(Stdout.out.cut_bytes("\x1b[?1049l").0) }
+
+test "the ♥ can be seen on a terminal of 16 colors" {
+  run_as_written()
+  Env.vars["TERM"] = each("xterm", "linux", "screen-256color")
+  Stdin.after(1s, "1")
+  Stdin.after(2s, "q")
+  expect main() == 0
+
+  [hearts] = styles_of(last_screen(), "♥♥") else panic("there's one goal")
+  expect hearts.color != hearts.background
 }

@@ -1,9 +1,13 @@
+import codec
+import colors { ColorSupport }
 import random
+import sha256
 import ./encore
 import ./helpers { actions, at, couple, empty_room, ferry_room, uneven_bar, watched_room }
 import ./model { Spot, State }
 import ./programme
 import ./route { Ballroom, NoRoute }
+import ./screens
 
 fn drawn(room: Room, letters: Str) -> List<Text> {
   var crossing = Crossing.new(Ballroom.new(room))
@@ -155,4 +159,53 @@ test "the marks tell the truth, on detours from any beat of every room's route a
     room = Room { ..errand.ballroom.room, first_beat: 2 + rng.below(6) }
     expect_detour_marked(Ballroom.new(room) catch NoRoute(_) { continue }, edit rng)
   }
+}
+
+// In these, tracks and the gaze fall on any kind of ground, the goal included.
+fn random_ballroom(edit rng: random.Rng) -> Ballroom {
+  loop {
+    return Ballroom.new(helpers.random_room(u32(rng.below(1 << 32)))) catch _ { continue }
+  }
+}
+
+test "every mark can be seen with 256 colors, 16 or none, on detours and after missteps" (
+  seed: u32,
+) {
+  var rng = random.new(seed)
+  for ballroom in [
+    copy errands[rng.below(errands.size)].ballroom,
+    encore.compose(1 + rng.below(999)).ballroom,
+    random_ballroom(edit rng),
+  ] {
+    var crossing = Crossing.new(ballroom)
+    for action in ballroom.route[..rng.below(ballroom.route.size)] { crossing.play(action) }
+
+    for _ in 0..4 {
+      for support in [ColorSupport.ansi256, :ansi16, :no_color] {
+        screens.expect_legible(picture(crossing), support)
+      }
+
+      if not crossing.is_dancing() { crossing.take_back() }
+      crossing.play(model.actions[rng.below(5)])
+    }
+  }
+}
+
+// Hashes all that's sent to draw the floor, along the route of each of the seven rooms.
+fn fingerprint(support: ColorSupport) -> Text {
+  var display = tui.Display.new(tui.Modes { palette: support }), sent = ""
+  for errand in errands {
+    var crossing = Crossing.new(errand.ballroom)
+    for action in errand.ballroom.route {
+      sent.add(display.draw(picture(crossing)))
+      crossing.play(action)
+    }
+  }
+
+  codec.hex(sha256.sha256(sent))[..16]
+}
+
+test "the floor keeps its look with 256 colors, and with none" {
+  expect fingerprint(:ansi256) == "51bd5c60885f42c4"
+  expect fingerprint(:no_color) == "a2d408a2bfa7962d"
 }

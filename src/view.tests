@@ -1,4 +1,5 @@
 // A Session runs the view with no terminal.
+import colors { ColorSupport }
 import random
 import ./dance { Action }
 import ./floor { Floor }
@@ -6,6 +7,7 @@ import ./helpers { ferry_room }
 import ./model
 import ./room { BarBeat, Room }
 import ./route { Ballroom }
+import ./screens
 
 const errands = programme.errands()
 const anteroom_route = "dwswwdddddssd"
@@ -521,4 +523,19 @@ test "every room and encore fits 80 by 24 while the choice is open, whichever be
       and not screen.contains("…")
     expect screen.words().list().join(" ").contains(advice)
   }
+}
+
+test "every screen of the evening can be read with 256 colors, 16 or none, hints and all" {
+  support = each(ColorSupport.ansi256, :ansi16, :no_color)
+  var app = App.new(errands), session = ui.Session.new((80, 24))
+  for index, errand in errands {
+    crossing = errand.ballroom.route.map(action => "{keys_for(action)[0]}h")
+    for keys in ["{index + 1}"] + crossing + ["p"] {
+      session.send_keys(keys)
+      frame = session.render((edit provider) => with ui.View = edit provider { show(edit app) })
+      screens.expect_legible(frame, support)
+    }
+  }
+
+  expect app.best_beats.size == 7
 }

@@ -4,6 +4,7 @@ import ./crossing { Crossing }
 import ./dance { Guest, allows }
 import ./figure { Figure }
 import ./floor { Floor, Ground }
+import ./palette { Paint, Palette }
 import ./pose { Direction, Footwork, Move, Tile }
 import ./room { Room }
 
@@ -14,20 +15,18 @@ const tile_rows = 2
 const ink: Color = :numbered(16)
 const ivory: Color = :numbered(231)
 const gaze_background: Color = :numbered(88)
-const couple_colors: [Color; 3] = [:numbered(117), :numbered(183), :numbered(215)]
 pub const gold: Color = :numbered(220)
 pub const safe_color: Color = :numbered(120)
 pub const danger_color: Color = :numbered(210)
 
-// `shades` are the backgrounds of the light and the dark tiles.
-data Look { top: Text, bottom: Text, color: u8, shades: [u8; 2] }
+data Look { top: Text, bottom: Text, paint: Paint }
 
-fn look_of(ground: Ground) -> Look {
+fn look_of(ground: Ground, palette: Palette) -> Look {
   match ground {
-    :parquet => Look { top: "    ", bottom: "   .", color: 239, shades: [237, 235] }
-    :open_floor => Look { top: "~   ", bottom: "   ~", color: 26, shades: [18, 17] }
-    :goal => Look { top: " ♥♥ ", bottom: "    ", color: 225, shades: [162, 162] }
-    :pillar | :wall => Look { top: "▟██▙", bottom: "▜██▛", color: 247, shades: [237, 235] }
+    :parquet => Look { top: "    ", bottom: "   .", paint: palette.parquet }
+    :open_floor => Look { top: "~   ", bottom: "   ~", paint: palette.open_floor }
+    :goal => Look { top: " ♥♥ ", bottom: "    ", paint: palette.goal }
+    :pillar | :wall => Look { top: "▟██▙", bottom: "▜██▛", paint: palette.pillar }
   }
 }
 
@@ -48,23 +47,22 @@ table arrow_for(footwork: Footwork, toward: Direction) -> Str {
 
 pub fn arrow(move: Move) -> Text { arrow_for(move.footwork, move.toward) }
 
-pub fn couple_color(couple: Size) -> Color { couple_colors[couple % couple_colors.size] }
-
 // Returns the columns and rows of cells that the floor takes.
 pub fn size(floor: Floor) -> (Size, Size) {
   (floor.rows[0].size * tile_columns, floor.rows.size * tile_rows)
 }
 
 // `watched` is what the chaperone will see on the next beat, since that's the one being chosen.
-type Board { frame: Frame, floor: Floor, watched: List<Tile> }
+type Board { frame: Frame, floor: Floor, watched: List<Tile>, palette: Palette }
 
-pub fn picture(crossing: Crossing) -> Frame {
+pub fn picture(crossing: Crossing, palette: Palette) -> Frame {
   room = crossing.room
   guest = crossing.guest
   var board = Board {
     frame: Frame.new(size(room.floor)),
     floor: room.floor,
     watched: room.gaze_at(guest.beat + 1),
+    palette,
   }
 
   board.draw_ground()
@@ -92,15 +90,17 @@ fn Board.put(edit self, tile: Tile, cell: (Int, Int), text: Str, style: Style) {
   @frame.put(tile.column * tile_columns + cell.0, tile.row * tile_rows + cell.1, text, style)
 }
 
-// Writes on a tile, and keeps the ground's background.
+fn Board.background(self, tile: Tile) -> Color {
+  if @watched.has(tile) { return gaze_background }
+  look_of(@floor.ground(tile), @palette).paint.shades[(tile.column + tile.row) % 2]
+}
+
 fn Board.mark(edit self, tile: Tile, cell: (Int, Int), text: Str, color: Color) {
-  shade = look_of(@floor.ground(tile)).shades[(tile.column + tile.row) % 2]
-  background = if @watched.has(tile) { gaze_background } else { Color.numbered(shade) }
-  @put(tile, cell, text, Style { color, background })
+  @put(tile, cell, text, Style { color, background: @palette.behind_marks else @background(tile) })
 }
 
 fn Board.fill(edit self, tile: Tile, top: Str, bottom: Str, background: Color) {
-  style = Style { color: ink, background, bold: true }
+  style = Style { color: ink, background, bold: @palette.has_bold_dancers }
   @put(tile, (0, 0), top, style)
   @put(tile, (0, 1), bottom, style)
 }
@@ -109,9 +109,10 @@ fn Board.draw_ground(edit self) {
   for row, grounds in copy @floor.rows {
     for column, ground in grounds {
       tile = Tile { column, row }
-      look = look_of(ground)
-      @mark(tile, (0, 0), look.top, :numbered(look.color))
-      @mark(tile, (0, 1), look.bottom, :numbered(look.color))
+      look = look_of(ground, @palette)
+      style = Style { color: look.paint.color, background: @background(tile) }
+      @put(tile, (0, 0), look.top, style)
+      @put(tile, (0, 1), look.bottom, style)
       if @watched.has(tile) { @mark(tile, (3, 0), "!", danger_color) }
     }
   }
@@ -119,12 +120,12 @@ fn Board.draw_ground(edit self) {
 
 fn Board.draw_tracks(edit self, room: Room) {
   for index, couple in room.couples {
-    for pose in couple.figure.poses { @mark(pose.tile, (1, 0), "•", couple_color(index)) }
+    for pose in couple.figure.poses { @mark(pose.tile, (1, 0), "•", @palette.couple_color(index)) }
   }
 
   // These come last, since one couple's track may cross the tile where another's ends.
   for index, couple in room.couples {
-    @mark(couple.figure.poses[0].tile, (1, 0), "◇", couple_color(index))
+    @mark(couple.figure.poses[0].tile, (1, 0), "◇", @palette.couple_color(index))
   }
 }
 
@@ -133,7 +134,7 @@ fn Board.draw_dancers(edit self, room: Room, beat: Int) {
     lead = room.lead_at(index, beat)
     hand = if lead.is_gallant { "+" } else { " " }
     initials = "{hand}{lead.name.first_bytes(1)}{couple.partner.first_bytes(1)} "
-    @draw_dancer(couple.figure, beat, initials, couple_color(index))
+    @draw_dancer(couple.figure, beat, initials, @palette.couple_color(index))
   }
 
   if room.chaperone is some(chaperone) { @draw_dancer(chaperone, beat, " òó ", danger_color) }

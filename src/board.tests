@@ -12,7 +12,7 @@ import ./screens
 fn drawn(room: Room, letters: Str) -> List<Text> {
   var crossing = Crossing.new(Ballroom.new(room))
   for action in actions(letters) { crossing.play(action) }
-  picture(crossing).text().lines().map(line => "{line.trim_end()}")
+  picture(crossing, Palette(:ansi256)).text().lines().map(line => "{line.trim_end()}")
 }
 
 test "a glide is marked where it lands, and a step in each direction" {
@@ -137,7 +137,7 @@ fn expect_detour_marked(ballroom: Ballroom, edit rng: random.Rng) {
 
   for _ in 0..20 {
     if crossing.is_delivered() { break }
-    (frame, now) = (picture(crossing), model.state_of(crossing.guest))
+    (frame, now) = (picture(crossing, Palette(:ansi256)), model.state_of(crossing.guest))
     expect marked(frame, (1, 0), "@") == Set.of([now.spot])
     expect_choices_marked(frame, room, now)
     expect_turns_to_walls_marked(frame, room, now)
@@ -182,7 +182,7 @@ test "every mark can be seen with 256 colors, 16 or none, on detours and after m
 
     for _ in 0..4 {
       for support in [ColorSupport.ansi256, :ansi16, :no_color] {
-        screens.expect_legible(picture(crossing), support)
+        screens.expect_legible(picture(crossing, Palette(support)), support)
       }
 
       if not crossing.is_dancing() { crossing.take_back() }
@@ -197,7 +197,7 @@ fn fingerprint(support: ColorSupport) -> Text {
   for errand in errands {
     var crossing = Crossing.new(errand.ballroom)
     for action in errand.ballroom.route {
-      sent.add(display.draw(picture(crossing)))
+      sent.add(display.draw(picture(crossing, Palette(support))))
       crossing.play(action)
     }
   }

@@ -3,10 +3,11 @@ import extra/term_ui as ui
 import extra/tui { Color, Run, Style }
 import ./board
 import ./figure { Figure }
+import ./palette { Palette }
 import ./room { Room }
 import ./words
 
-pub fn show(room: Room, beat: Int) {
+pub fn show(room: Room, beat: Int, palette: Palette) {
   ui.column(width: :fixed(25), padding: (0, 1), () => {
     for index, couple in room.couples {
       hand = if room.lead_at(index, beat).is_gallant { "+" } else { "" }
@@ -14,7 +15,7 @@ pub fn show(room: Room, beat: Int) {
         "{hand}{words.couple_name(room, index, beat)}",
         couple.figure,
         beat,
-        board.couple_color(index),
+        palette.couple_color(index),
       )
     }
 

@@ -6,6 +6,7 @@ import terminal
 import extra/term_ui as ui
 import ./app { App }
 import ./encore { Number }
+import ./palette { Palette }
 import ./programme
 import ./view
 
@@ -24,8 +25,9 @@ fn run_on_screen(edit app: App) -> ui.Ending {
   (ending, received) = terminal.full_screen(time_to_stop, screen => with ScreenIo = screen.io() {
     // No key needs Alt, so Esc and a quick second key are two keys.
     options = ui.Options { uses_mouse: false, uses_alt: false }
+    palette = Palette(ScreenIo.palette())
     ui.run(edit app, options, (edit draft, edit provider) => with ui.View = edit provider {
-      view.show(edit draft)
+      view.show(edit draft, palette)
     })
   })
 

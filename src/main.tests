@@ -46,7 +46,9 @@ test "keys do the same however quickly they're typed" (seed: u32) {
     time += [0ms, 20ms, 1s][rng.below(3)]
     Stdin.after(time, key)
     session.send_keys(key)
-    _ = session.render((edit provider) => with ui.View = edit provider { view.show(edit expected) })
+    _ = session.render((edit provider) => with ui.View = edit provider {
+      view.show(edit expected, Palette(:ansi256))
+    })
   }
 
   Stdin.after(time + 1s, "q")

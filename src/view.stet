@@ -5,6 +5,7 @@ import ./app { App, Place, Request }
 import ./board { danger_color, gold, safe_color }
 import ./crossing { Crossing }
 import ./dance_card
+import ./palette { Palette }
 import ./pose { Direction }
 import ./programme { Errand }
 import ./room { beats_per_bar }
@@ -37,10 +38,10 @@ const direction_keys: [(Key, Char, Direction); 4] = [
   (:right, 'd', :east),
 ]
 
-pub fn show(edit app: App) {
+pub fn show(edit app: App, palette: Palette) {
   ui.with_size((columns, rows) => {
     if columns < min_columns or rows < min_rows { size_notice(columns, rows) }
-    if app.scene is :floor { ballroom_screen(app) } else { programme_screen(app) }
+    if app.scene is :floor { ballroom_screen(app, palette) } else { programme_screen(app) }
     ui.key_help()
   })
 
@@ -155,7 +156,7 @@ fn is_backspace_pressed() -> Bool {
   ui.is_pressed(:backspace) or ui.is_pressed(:char('h'), mods: :ctrl)
 }
 
-fn ballroom_screen(app: App) {
+fn ballroom_screen(app: App, palette: Palette) {
   errand = app.errand()
   ui.row(() => {
     title: Text = if app.current is :room(index) {
@@ -171,8 +172,8 @@ fn ballroom_screen(app: App) {
 
   bar_line(app.crossing)
   ui.row(gap: 1, () => {
-    floor_panel(app.crossing)
-    dance_card.show(app.crossing.room, app.crossing.guest.beat)
+    floor_panel(app.crossing, palette)
+    dance_card.show(app.crossing.room, app.crossing.guest.beat, palette)
   })
 
   status(app)
@@ -200,10 +201,10 @@ fn bar_line(crossing: Crossing) {
   ui.styled_text(runs, wraps: false)
 }
 
-fn floor_panel(crossing: Crossing) {
+fn floor_panel(crossing: Crossing, palette: Palette) {
   (columns, rows) = board.size(crossing.room.floor)
   ui.panel("", width: :fixed(columns + 2), height: :fixed(rows + 2), () => {
-    ui.canvas((edit frame) => frame.put_frame(0, 0, board.picture(crossing)))
+    ui.canvas((edit frame) => frame.put_frame(0, 0, board.picture(crossing, palette)))
   })
 }
 

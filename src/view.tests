@@ -12,8 +12,14 @@ import ./screens
 const errands = programme.errands()
 const anteroom_route = "dwswwdddddssd"
 
+fn draw(edit session: ui.Session, edit app: App, support: ColorSupport) -> tui.Frame {
+  session.render((edit provider) => with ui.View = edit provider {
+    show(edit app, Palette(support))
+  })
+}
+
 fn render(edit session: ui.Session, edit app: App) -> Text {
-  session.render((edit provider) => with ui.View = edit provider { show(edit app) }).text()
+  draw(edit session, edit app, :ansi256).text()
 }
 
 // Returns the text on the screen after these keys are typed in the room of that number.
@@ -532,8 +538,7 @@ test "every screen of the evening can be read with 256 colors, 16 or none, hints
     crossing = errand.ballroom.route.map(action => "{keys_for(action)[0]}h")
     for keys in ["{index + 1}"] + crossing + ["p"] {
       session.send_keys(keys)
-      frame = session.render((edit provider) => with ui.View = edit provider { show(edit app) })
-      screens.expect_legible(frame, support)
+      screens.expect_legible(draw(edit session, edit app, support), support)
     }
   }
 

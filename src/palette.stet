@@ -1,0 +1,49 @@
+// The colors of the floor, for each kind of terminal.
+import colors { ColorSupport }
+import extra/tui { Color }
+
+// `shades` are the backgrounds of the light and the dark tiles.
+pub data Paint { color: Color, shades: [Color; 2] }
+
+pub data Palette {
+  parquet: Paint,
+  open_floor: Paint,
+  goal: Paint,
+  pillar: Paint,
+  couples: [Color; 3],
+  behind_marks: Color?,  // If it's none, a mark has the background of its tile.
+  has_bold_dancers: Bool,
+}
+
+const full = Palette {
+  parquet: Paint { color: :numbered(239), shades: [:numbered(237), :numbered(235)] },
+  open_floor: Paint { color: :numbered(26), shades: [:numbered(18), :numbered(17)] },
+  goal: Paint { color: :numbered(225), shades: [:numbered(162), :numbered(162)] },
+  pillar: Paint { color: :numbered(247), shades: [:numbered(237), :numbered(235)] },
+  couples: [:numbered(117), :numbered(183), :numbered(215)],
+  behind_marks: none,
+  has_bold_dancers: true,
+}
+
+const gray: Color = :numbered(8)
+const bright_red: Color = :numbered(9)
+const bright_magenta: Color = :numbered(13)
+const bright_cyan: Color = :numbered(14)
+const bright_white: Color = :numbered(15)
+
+// The nearest of 16 to each color above won't do, since a mark and its tile can come out alike.
+const sixteen = Palette {
+  parquet: Paint { color: gray, shades: [:black, :black] },
+  open_floor: Paint { color: :white, shades: [:blue, :blue] },
+  goal: Paint { color: bright_white, shades: [:magenta, :magenta] },
+  pillar: Paint { color: gray, shades: [:black, :black] },
+  couples: [bright_cyan, bright_magenta, bright_red],
+  behind_marks: :black,     // No other background sets off all of their colors.
+  has_bold_dancers: false,  // These terminals show bold black as gray.
+}
+
+pub fn Palette.new(support: ColorSupport) -> Palette {
+  if support is :ansi16 { sixteen } else { full }
+}
+
+pub fn Palette.couple_color(self, couple: Size) -> Color { @couples[couple % @couples.size] }

@@ -112,3 +112,22 @@ test "the ♥ can be seen on a terminal of 16 colors" {
   [hearts] = styles_of(last_screen(), "♥♥") else panic("there's one goal")
   expect hearts.color != hearts.background
 }
+
+test "with 16 colors, no couple or track in room 7 has the chaperone's color" {
+  run_as_written()
+  Env.vars["TERM"] = each("xterm", "linux")
+  Stdin.after(1s, "7")
+  Stdin.after(2s, "q")
+  expect main() == 0
+
+  screen = last_screen()
+  var dancers = List<tui.Color>()
+  for face in ["+IK", " ER", "+LD", "òó"] {
+    dancers.push_unique(styles_of(screen, face)[0].background)
+  }
+
+  expect dancers.size == 4
+
+  gaze = styles_of(screen, "!")[0].color
+  expect styles_of(screen, "•").all(track => track.color != gaze)
+}

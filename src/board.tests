@@ -7,7 +7,7 @@ import ./helpers { actions, at, couple, empty_room, ferry_room, uneven_bar, watc
 import ./model { Spot, State }
 import ./programme
 import ./route { Ballroom, NoRoute }
-import ./screens
+import ./screens { look_alike, style_at, styles_of }
 
 fn drawn(room: Room, letters: Str) -> List<Text> {
   var crossing = Crossing.new(Ballroom.new(room))
@@ -187,6 +187,32 @@ test "every mark can be seen with 256 colors, 16 or none, on detours and after m
 
       if not crossing.is_dancing() { crossing.take_back() }
       crossing.play(model.actions[rng.below(5)])
+    }
+  }
+}
+
+test "in any room, each couple and its track have a color of their own, unlike the chaperone's" (
+  seed: u32,
+) {
+  var rng = random.new(seed)
+  support = each(ColorSupport.ansi256, :ansi16)
+  for errand in errands + [encore.compose(1 + rng.below(999))] {
+    (room, route) = (errand.ballroom.room, errand.ballroom.route)
+    var crossing = Crossing.new(errand.ballroom)
+    for action in route[..rng.below(route.size)] { crossing.play(action) }
+
+    seen = screens.shown_with(support, picture(crossing, Palette(support)))
+    dancers = room.dancers().map(figure => model.spot(figure, crossing.guest.beat))
+    var taken = List<Color>()
+    for (column, row) in dancers {
+      dress = style_at(seen, column * 4 + 1, row * 2).background
+      expect not taken.any(other => look_alike(dress, other, support))
+      taken.push(dress)
+    }
+
+    for track in styles_of(seen, "•") + styles_of(seen, "◇") {
+      expect taken[..room.couples.size].has(track.color)
+      expect not styles_of(seen, "!").any(gaze => look_alike(track.color, gaze.color, support))
     }
   }
 }

@@ -20,6 +20,10 @@ pub fn shown_with(support: ColorSupport, frame: Frame) -> Frame {
   shown(display.draw(frame).bytes)
 }
 
+pub fn style_at(frame: Frame, column: Size, row: Size) -> Style {
+  frame.runs()[row].flat_map(run => List.filled(run.text.char_count(), run.style))[column]
+}
+
 // How a terminal shows the 16 colors. Both of these brighten bold text.
 data Monitor { rgb: [u32; 16], background_count: Size }
 
@@ -44,6 +48,11 @@ fn number_of(color: Color) -> Int {
   if color is :numbered(number) { return number }
   [Color.black, :red, :green, :yellow, :blue, :magenta, :cyan, :white].find(color)
     else panic("{color} isn't one of the 16")
+}
+
+// One of the 16 looks like its bright form wherever the Linux console has it as a background.
+pub fn look_alike(a: Color, b: Color, support: ColorSupport) -> Bool {
+  if support is :ansi16 { number_of(a) % 8 == number_of(b) % 8 } else { a == b }
 }
 
 fn luminance(rgb: u32) -> F64 {

@@ -15,7 +15,6 @@ const tile_rows = 2
 const ink: Color = :numbered(16)
 const ivory: Color = :numbered(231)
 const gaze_background: Color = :numbered(88)
-pub const gold: Color = :numbered(220)
 pub const safe_color: Color = :numbered(120)
 pub const danger_color: Color = :numbered(210)
 
@@ -76,7 +75,7 @@ pub fn picture(crossing: Crossing, palette: Palette) -> Frame {
   dress = if crossing.misstep is not none {
     danger_color
   } else if guest.held is not none {
-    gold
+    palette.ride
   } else {
     ivory
   }
@@ -147,7 +146,7 @@ fn Board.draw_dancer(edit self, figure: Figure, beat: Int, face: Str, color: Col
 // Shows where the hand that she holds or is offered will set her down.
 fn Board.draw_ride(edit self, room: Room, guest: Guest) {
   hand = guest.held else guest.offered_hand(room) else return
-  @put(hand.last_tile(room), (0, 1), "◎", Style { color: ink, background: gold })
+  @put(hand.last_tile(room), (0, 1), "◎", Style { color: ink, background: @palette.ride })
 }
 
 // Marks each move that the beat allows, where it lands or, for a turn, where she would face.

@@ -210,6 +210,7 @@ test "in any room, each couple and its track have a color of their own, unlike t
       taken.push(dress)
     }
 
+    expect not taken.has(styles_of(seen, "@")[0].background)
     for track in styles_of(seen, "•") + styles_of(seen, "◇") {
       expect taken[..room.couples.size].has(track.color)
       expect not styles_of(seen, "!").any(gaze => look_alike(track.color, gaze.color, support))

@@ -11,9 +11,12 @@ pub data Palette {
   goal: Paint,
   pillar: Paint,
   couples: [Color; 3],
+  ride: Color,           // the guest while she's carried, and where she'll be set down
   behind_marks: Color?,  // If it's none, a mark has the background of its tile.
   has_bold_dancers: Bool,
 }
+
+pub const gold: Color = :numbered(220)
 
 const full = Palette {
   parquet: Paint { color: :numbered(239), shades: [:numbered(237), :numbered(235)] },
@@ -21,12 +24,13 @@ const full = Palette {
   goal: Paint { color: :numbered(225), shades: [:numbered(162), :numbered(162)] },
   pillar: Paint { color: :numbered(247), shades: [:numbered(237), :numbered(235)] },
   couples: [:numbered(117), :numbered(183), :numbered(215)],
+  ride: gold,
   behind_marks: none,
   has_bold_dancers: true,
 }
 
 const gray: Color = :numbered(8)
-const bright_red: Color = :numbered(9)
+const bright_yellow: Color = :numbered(11)
 const bright_magenta: Color = :numbered(13)
 const bright_cyan: Color = :numbered(14)
 const bright_white: Color = :numbered(15)
@@ -37,7 +41,8 @@ const sixteen = Palette {
   open_floor: Paint { color: :white, shades: [:blue, :blue] },
   goal: Paint { color: bright_white, shades: [:magenta, :magenta] },
   pillar: Paint { color: gray, shades: [:black, :black] },
-  couples: [bright_cyan, bright_magenta, bright_red],
+  couples: [bright_cyan, bright_magenta, bright_yellow],  // Red is the chaperone's.
+  ride: :yellow,
   behind_marks: :black,     // No other background sets off all of their colors.
   has_bold_dancers: false,  // These terminals show bold black as gray.
 }

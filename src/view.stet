@@ -2,10 +2,10 @@
 import extra/term_ui as ui
 import extra/tui { Key, Run, Style }
 import ./app { App, Place, Request }
-import ./board { danger_color, gold, safe_color }
+import ./board { danger_color, safe_color }
 import ./crossing { Crossing }
 import ./dance_card
-import ./palette { Palette }
+import ./palette { Palette, gold }
 import ./pose { Direction }
 import ./programme { Errand }
 import ./room { beats_per_bar }

@@ -544,3 +544,34 @@ test "every screen of the evening can be read with 256 colors, 16 or none, hints
 
   expect app.best_beats.size == 7
 }
+
+fn asks_to_quit(screen: Str) -> Bool {
+  screen.contains("Nothing is saved") and screen.contains("y to quit") and not screen.contains("…")
+}
+
+test "q quits at once if there's nothing to lose" {
+  var evening = Evening {}
+  _ = evening.press(each("q", "12q", "1duq", "1wq", "e12q", "12ddwwdddddssdq"))
+  expect evening.session.has_quit()
+}
+
+test "q asks first during a crossing, and any key but y only puts the question away" {
+  var evening = Evening {}
+  danced = evening.press("1dws")
+  expect asks_to_quit(evening.press("q")) and not evening.session.has_quit()
+  expect evening.press("w") == danced and shows(danced, "4 turn", 3, 13)
+  expect evening.press("qq") == danced and not evening.session.has_quit()
+  _ = evening.press("qy")
+  expect evening.session.has_quit()
+}
+
+test "q asks first if there's a best, and keeps the number that was being typed" {
+  var evening = Evening {}
+  expect shows(evening.press("1{anteroom_route}\r"), "1 glide", 0, 23)
+  expect asks_to_quit(evening.press("q"))
+  expect asks_to_quit(evening.press("npe12q"))
+
+  screen = evening.press("\x1b")
+  expect screen.contains("Which encore? 12_") and screen.contains("♥ in 13,")
+  expect not asks_to_quit(screen) and not evening.session.has_quit()
+}

@@ -575,3 +575,39 @@ test "q asks first if there's a best, and keeps the number that was being typed"
   expect screen.contains("Which encore? 12_") and screen.contains("♥ in 13,")
   expect not asks_to_quit(screen) and not evening.session.has_quit()
 }
+
+// Every key that does anything somewhere, some that don't, and a capital Y.
+const answers: List<Text> = ["\r", "\x1b", "\x7f", "\x08", "\t", "\x1b[A", "\x1bOP", "\x19"]
+  + "wasd urhpeqnY0127é".chars.map(letter => "{letter}")
+
+test "q alone never loses a best or a crossing that's under way, whatever was played" (seed: u32) {
+  var evening = Evening {}, rng = random.new(seed), has_best = false
+  evening.app.begin(if rng.chance(0.8) { :room(0) } else { :encore(1) })
+  for _ in 0..15 {
+    if rng.chance(0.1) {
+      while evening.app.scene is :floor and evening.app.crossing.hint() is some(:play(action, _)) {
+        _ = evening.press(keys_for(action)[0])
+      }
+    }
+
+    (room, now) = (copy evening.app.crossing.room, model.state_of(evening.app.crossing.guest))
+    has_best = has_best or (model.has_arrived(room, now) and room.first_beat == 1)
+    is_under_way = now.beat > 0 and not model.has_arrived(room, now)
+
+    (screen, before) = (evening.press(""), copy evening.app)
+    asked = evening.press("q")
+    expect evening.session.has_quit() == not (has_best or is_under_way)
+    if not evening.session.has_quit() {
+      expect asks_to_quit(asked)
+      expect evening.press(answers[rng.below(answers.size)]) == screen
+      expect evening.app == before and not evening.session.has_quit()
+      _ = evening.press("qy")
+      expect evening.session.has_quit()
+    }
+
+    evening = Evening { app: before }
+    keys = ["\r", "\r", "d", "d", "w", "s", "u", "r", "h", "p", "e", "1", "2", "y"]
+    _ = evening.press(keys[rng.below(keys.size)])
+    expect not evening.session.has_quit()
+  }
+}

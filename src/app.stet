@@ -31,6 +31,8 @@ pub type App {
   pub readonly crossing: Crossing,
   pub readonly remark: Remark? = none,
   pub readonly scene: Scene = :programme,
+  // The question is shown over the scene, and takes its keys.
+  pub readonly is_asking_to_quit: Bool = false,
   // The player's shortest crossing of each room this evening, from beat 1.
   pub readonly best_beats: Map<Place, Int> = Map(),
 }
@@ -253,3 +255,21 @@ pub fn App.first_undelivered(self) -> Number {
 }
 
 pub fn App.encores_delivered(self) -> Int { @best_beats.count((place, _) => place is :encore(_)) }
+
+// Returns true if the game may end at once. Otherwise the player is asked first.
+pub fn App.request_quit(edit self) -> Bool {
+  claim result
+    == (@best_beats.size == 0
+      and (@crossing.guest.beat == 0 or @crossing.guest.is_at_goal(@crossing.room)))
+  claim identical(self, App { ..old self, is_asking_to_quit: not result })
+
+  is_under_way = @crossing.guest.beat > 0 and not @crossing.is_delivered()
+  @is_asking_to_quit = is_under_way or not @best_beats.is_empty()
+  not @is_asking_to_quit
+}
+
+pub fn App.cancel_quit(edit self) {
+  claim identical(self, App { ..old self, is_asking_to_quit: false })
+
+  @is_asking_to_quit = false
+}

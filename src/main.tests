@@ -51,7 +51,13 @@ test "keys do the same however quickly they're typed" (seed: u32) {
     })
   }
 
-  Stdin.after(time + 1s, "q")
+  // This quits whether or not q asks first.
+  Stdin.after(time + 1s, "qy")
+  session.send_keys("qy")
+  _ = session.render((edit provider) => with ui.View = edit provider {
+    view.show(edit expected, Palette(:ansi256))
+  })
+
   expect run_on_screen(edit app) == :quit
   expect app.current == expected.current and app.crossing.guest == expected.crossing.guest
   expect app == expected
@@ -130,4 +136,21 @@ test "with 16 colors, no couple or track in room 7 has the chaperone's color" {
 
   gaze = styles_of(screen, "!")[0].color
   expect styles_of(screen, "•").all(track => track.color != gaze)
+}
+
+test "at the question about quitting, y quits with status 0 and Ctrl-C with 130" {
+  run_as_written()
+  (key, status) = each(("y", 0), ("\x03", 130))
+  Stdin.after(1s, "1dwsq")
+  Stdin.after(2s, key)
+  expect main() == status and Terminal.mode is :normal
+  expect last_screen().text().contains("Nothing is saved")
+}
+
+test "Ctrl-L redraws the question about quitting" {
+  run_as_written()
+  Stdin.after(1s, "1dq")
+  Stdin.after(2s, "\x0c")
+  Stdin.after(3s, "\x03")
+  expect main() == 130 and Stdout.out.utf8_lossy().count("Nothing is saved") == 2
 }

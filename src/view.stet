@@ -39,11 +39,23 @@ const direction_keys: [(Key, Char, Direction); 4] = [
 ]
 
 pub fn show(edit app: App, palette: Palette) {
+  // The game never ends with something to lose, unless the player was asked and pressed y.
+  claim before ui.quit() {
+    App.request_quit returned true
+      or (old app.is_asking_to_quit and ui.is_pressed(:char('y')) returned true)
+  }
+
   ui.with_size((columns, rows) => {
     if columns < min_columns or rows < min_rows { size_notice(columns, rows) }
     if app.scene is :floor { ballroom_screen(app, palette) } else { programme_screen(app) }
     ui.key_help()
   })
+
+  if app.is_asking_to_quit {
+    quit_question()
+    quit_keys(edit app)
+    return
+  }
 
   match app.scene {
     :floor => ballroom_keys(edit app)
@@ -51,7 +63,30 @@ pub fn show(edit app: App, palette: Palette) {
     :asking(_) => request_keys(edit app)
   }
 
-  if ui.is_pressed(:char('q'), help: "quit") { ui.quit() }
+  if ui.is_pressed(:char('q'), help: "quit") and app.request_quit() { ui.quit() }
+}
+
+// It takes the row that lists the keys. As an overlay, it shows however small the screen is.
+fn quit_question() {
+  ui.overlay(:bottom_left, () => {
+    ui.text(" Quit? Nothing is saved. Press y to quit, or any other key to stay. ", style: Style {
+      ..heading,
+      reverse: true,
+    })
+  })
+}
+
+fn quit_keys(edit app: App) {
+  if ui.is_pressed(:char('y')) { ui.quit() }
+  ui.intercept_keys(event => match event {
+    // The last three are left to term_ui, which interrupts, suspends and redraws.
+    :key(:char('y'), :plain) | :key(:char('c' | 'z' | 'l'), :ctrl) => false
+    :key(_, _) => {
+      app.cancel_quit()
+      true
+    }
+    else => false
+  })
 }
 
 // It goes above as much of the game as fits, which can still be played.

@@ -370,12 +370,13 @@ test "the number is asked for afresh after a zero or Esc" {
   expect screen_from_start(each("e0\r5\r", "e7\x1be5\r", "e\x7f\x7f5\r")).starts_with("Encore 5 ")
 }
 
-test "while a number is asked for, q quits and other keys do nothing" {
+test "while a number is asked for, q asks to quit and other keys do nothing" {
   var evening = Evening {}
   asking = evening.press("\rdpe4")
   before = copy evening.app
   expect evening.press("wasd urhpe-.x\t\x1b[A") == asking and evening.app == before
-  _ = evening.press("q")
+  expect asks_to_quit(evening.press("q"))
+  _ = evening.press("y")
   expect evening.session.has_quit()
 }
 
@@ -610,4 +611,16 @@ test "q alone never loses a best or a crossing that's under way, whatever was pl
     _ = evening.press(keys[rng.below(keys.size)])
     expect not evening.session.has_quit()
   }
+}
+
+test "the question about quitting covers only the list of keys, and shows on a small screen" {
+  var evening = Evening {}
+  before = evening.press(each("7w", "3dwsssd ", "1{anteroom_route}", "e999\rp1dpe0\r"))
+  asked = evening.press("q")
+  expect asks_to_quit(asked) and asked.lines()[..23] == before.lines()[..23]
+  expect not asked.contains("q quit")
+
+  evening.session.resize(each((70, 20), (200, 5), (20, 50), (30, 4)))
+  small = evening.press("").words().list().join(" ")
+  expect small.contains("Nothing is") and small.contains("saved.") and small.contains("to quit")
 }

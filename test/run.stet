@@ -26,7 +26,7 @@ fn session<E>(command: exec.Command, play: fn(net.Conn, edit tui.Pane) fails E) 
   terminal = Exec.stream(child, :input) else panic("it has no terminal")
   var screen = tui.Pane.new(80, 24, 0)
   play(terminal, edit screen)
-  terminal.add("q".bytes)
+  terminal.add("qy".bytes)  // The y is dropped if q doesn't ask first.
 
   // Read to the end, since it can't end while the terminal's buffer is full.
   while tasks.limit_waits(10s, () => terminal.next()) is not none {}

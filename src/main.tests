@@ -154,3 +154,29 @@ test "Ctrl-L redraws the question about quitting" {
   Stdin.after(3s, "\x03")
   expect main() == 130 and Stdout.out.utf8_lossy().count("Nothing is saved") == 2
 }
+
+test "Alt with ] or P, and 3 at once, begins room 3, and q then quits" {
+  run_as_written()
+  Stdin.after(1s, "1")
+  Stdin.after(2s, each("\x1bx3", "\x1b]3", "\x1bP3"))
+  Stdin.after(2s + 250ms, "q")
+  Stdin.after(3s, "\x03")
+  expect main() == 0
+
+  screen = last_screen().text()
+  expect screen.starts_with("3. The Orangery")
+  expect screen.contains("[1 glide]") and screen.contains("15 at best")
+}
+
+test "Alt with [ or O does nothing on its own, and the keys that begin with them still work" {
+  run_as_written()
+  Stdin.after(1s, "1")
+  Stdin.after(2s, "\x1b[")
+  Stdin.after(2s + 300ms, "\x1bO")
+  Stdin.after(2s + 600ms, "\x1b[C\x1bOA\x1bOP")
+  Stdin.after(3s, "\x03")
+  expect main() == 130
+
+  screen = last_screen().text()
+  expect screen.contains("[3 step]") and screen.contains("2 beats danced")
+}

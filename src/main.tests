@@ -180,3 +180,24 @@ test "Alt with [ or O does nothing on its own, and the keys that begin with them
   screen = last_screen().text()
   expect screen.contains("[3 step]") and screen.contains("2 beats danced")
 }
+
+const errands = programme.errands()
+
+// Returns the state after these keys are typed on the floor of room 1, with a pause before each.
+fn after_typing(typed: [Text], pause: Duration) -> App {
+  var app = App.new(errands)
+  app.begin(:room(0))
+  for index, key in typed { Stdin.after(pause * (index + 1), key) }
+  Stdin.after(1m, "\x03")
+  expect run_on_screen(edit app) == :interrupted
+  app
+}
+
+test "Alt with any key but [ or O counts as Esc and that key, and the keys behind it aren't lost" {
+  run_as_written()
+  key = Char(u8(each(0x20..0x7f)))
+  if key is '[' | 'O' { return }
+
+  typed = ["d", "\x1b", "{key}", each("3", "l", "G", ">"), "\r", "w"]
+  expect after_typing(typed, each(0ms, 20ms)) == after_typing(typed, 2s)
+}

@@ -6,6 +6,7 @@ import terminal
 import extra/term_ui as ui
 import ./app { App }
 import ./encore { Number }
+import ./keyboard { Keyboard }
 import ./palette { Palette }
 import ./programme
 import ./view
@@ -26,9 +27,11 @@ fn run_on_screen(edit app: App) -> ui.Ending {
     // No key needs Alt, so Esc and a quick second key are two keys.
     options = ui.Options { uses_mouse: false, uses_alt: false }
     palette = Palette(ScreenIo.palette())
-    ui.run(edit app, options, (edit draft, edit provider) => with ui.View = edit provider {
-      view.show(edit draft, palette)
-    })
+    with ScreenIo = Keyboard {} {
+      ui.run(edit app, options, (edit draft, edit provider) => with ui.View = edit provider {
+        view.show(edit draft, palette)
+      })
+    }
   })
 
   // If a signal stopped the program, it exits by that signal once main has returned.

@@ -81,6 +81,7 @@ fn quit_keys(edit app: App) {
   ui.intercept_keys(event => match event {
     // The last three are left to term_ui, which interrupts, suspends and redraws.
     :key(:char('y'), :plain) | :key(:char('c' | 'z' | 'l'), :ctrl) => false
+    :key(:char('[' | 'O'), :alt) => false  // These do nothing anywhere, since arrows begin so.
     :key(_, _) => {
       app.cancel_quit()
       true

@@ -624,3 +624,9 @@ test "the question about quitting covers only the list of keys, and shows on a s
   small = evening.press("").words().list().join(" ")
   expect small.contains("Nothing is") and small.contains("saved.") and small.contains("to quit")
 }
+
+test "Alt with [ or O does nothing on any screen" {
+  var evening = Evening {}
+  before = evening.press(each("", "e1", "1dh", "1dq"))
+  expect evening.press(each("\x1b[", "\x1bO")) == before
+}

@@ -630,3 +630,30 @@ test "Alt with [ or O does nothing on any screen" {
   before = evening.press(each("", "e1", "1dh", "1dq"))
   expect evening.press(each("\x1b[", "\x1bO")) == before
 }
+
+fn pasted(text: Str) -> Text { "\x1b[200~{text}\x1b[201~" }
+
+const paste_notice = "Only a number can be pasted."
+
+test "a pasted number is as if typed, and waits for Enter" {
+  var evening = Evening {}
+  expect evening.press("e{pasted("123")}").contains("Which encore? 123_")
+  first = evening.press("\r")
+  expect first.starts_with("Encore 123 ") and first.contains("23 at best")
+
+  expect evening.press("pe{pasted(each(" 12\n", " 12\r", " 12\r\n"))}")
+    .contains("Which encore? 12_")
+  second = evening.press("\r")
+  expect second.starts_with("Encore 12 ") and second.contains("36 at best")
+  expect evening.press("pe1{pasted("234")}").contains("Which encore? 123_")
+}
+
+test "any other paste types nothing and says so, and on the floor a paste does nothing" {
+  var evening = Evening {}
+  refused = evening.press("e7{pasted("1q")}")
+  expect refused.contains("Which encore? 7_") and refused.contains(paste_notice)
+
+  begun = evening.press("\r")
+  expect begun.starts_with("Encore 7 ") and begun.contains("25 at best")
+  expect evening.press(pasted("3dq")) == begun and not evening.session.has_quit()
+}

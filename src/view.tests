@@ -657,3 +657,61 @@ test "any other paste types nothing and says so, and on the floor a paste does n
   expect begun.starts_with("Encore 7 ") and begun.contains("25 at best")
   expect evening.press(pasted("3dq")) == begun and not evening.session.has_quit()
 }
+
+const paste_pieces: List<Text> = [
+  "1", "23", "0", "7", " ", " ", "\n", "\r", "\t", "q", "y", "d", "-", "+", "٣", "\x1b", "\x03",
+]
+
+fn random_paste(edit rng: random.Rng) -> Text {
+  var text = ""
+  for _ in 0..rng.below(5) {
+    kinds = if rng.chance(0.7) { 8 } else { paste_pieces.size }
+    text.add(paste_pieces[rng.below(kinds)])
+  }
+
+  text
+}
+
+test "pastes and keys type what the digits alone would, and the notice lasts as it should" (
+  seed: u32,
+) {
+  var pasting = Evening {}, typing = Evening {}, rng = random.new(seed), is_refused = false
+  _ = (pasting.press("e"), typing.press("e"))
+  for _ in 0..20 {
+    var sent = "", typed = ""
+    if rng.chance(0.5) {
+      text = random_paste(edit rng)
+      parts = text.replace("\r", " ").replace("\n", " ").split(' ').filter(part => part != "")
+      is_refused =
+        not (parts.size == 1 and parts[0].chars.all(symbol => "0123456789".contains("{symbol}")))
+      sent = pasted(text)
+      if not is_refused { typed = parts[0] }
+    } else {
+      (keys, clears) = [
+        ("0", true),
+        ("5", true),
+        ("\x7f", true),
+        ("\x7f\x7f\x7f0\r", true),
+        ("\x1be", true),
+        ("x", false),
+        ("\x1b[A", false),
+      ][rng.below(7)]
+      (sent, typed, is_refused) = (keys, keys, is_refused and not clears)
+    }
+
+    screen = pasting.press(sent)
+    expect screen.contains(paste_notice) == is_refused
+    expect screen.replace("    {paste_notice}", "") == typing.press(typed)
+  }
+}
+
+test "a paste does nothing unless a number is being asked for" (seed: u32) {
+  var evening = Evening {}, rng = random.new(seed)
+  screen = evening.press(each("", "1", "1dh", "1w", "1{anteroom_route}", "1dq", "1dpe1q"))
+  before = copy evening.app
+  for _ in 0..5 {
+    expect evening.press(pasted(random_paste(edit rng))) == screen
+  }
+
+  expect evening.app == before and not evening.session.has_quit()
+}

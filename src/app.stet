@@ -12,9 +12,10 @@ pub type Place = room(Size) | encore(Number)
 pub data Encore { number: Number, errand: Errand }
 
 // What has been typed of an encore's number, since the programme asked or last refused a zero.
-pub data Request { digits: Text = "", follows_zero: Bool = false }
+pub data Request { digits: Text = "", follows_zero: Bool = false, follows_bad_paste: Bool = false }
 
 const max_digits = 3
+const spaces_and_line_breaks = ascii_set(" \r\n")
 
 pub type Scene = floor | programme | asking(Request)
 
@@ -196,13 +197,30 @@ pub fn App.ask_for_encore(edit self) { @scene = :asking(Request {}) }
 pub fn App.type_digit(edit self, digit: Char) {
   require digit.is_digit()
 
-  if edit @scene is :asking(request) and request.digits.size < max_digits {
-    request.digits.push_char(digit)
+  if edit @scene is :asking(request) {
+    request.follows_bad_paste = false
+    if request.digits.size < max_digits { request.digits.push_char(digit) }
+  }
+}
+
+pub fn App.paste(edit self, text: Str) {
+  // It changes only the request for a number, so it spends no beat and begins no room.
+  claim identical(self, App { ..old self, scene: @scene })
+  claim if old @scene is :asking(_) { @scene is :asking(_) } else { @scene == old @scene }
+
+  digits = text.trim_chars(spaces_and_line_breaks)
+  if not digits.is_empty() and digits.chars.all(symbol => symbol.is_digit()) {
+    for digit in digits.chars { @type_digit(digit) }
+  } else if edit @scene is :asking(request) {
+    request.follows_bad_paste = true
   }
 }
 
 pub fn App.remove_digit(edit self) {
-  if edit @scene is :asking(request) { _ = request.digits.pop() }
+  if edit @scene is :asking(request) {
+    request.follows_bad_paste = false
+    _ = request.digits.pop()
+  }
 }
 
 pub fn App.begin_requested(edit self) {

@@ -25,7 +25,8 @@ const time_to_stop = 5s
 fn run_on_screen(edit app: App) -> ui.Ending {
   (ending, received) = terminal.full_screen(time_to_stop, screen => with ScreenIo = screen.io() {
     // No key needs Alt, so Esc and a quick second key are two keys.
-    options = ui.Options { uses_mouse: false, uses_alt: false }
+    // A paste comes whole, so that no part of a long one passes for a number.
+    options = ui.Options { uses_mouse: false, uses_alt: false, max_paste_bytes: Size.largest() }
     palette = Palette(ScreenIo.palette())
     with ScreenIo = Keyboard {} {
       ui.run(edit app, options, (edit draft, edit provider) => with ui.View = edit provider {

@@ -116,6 +116,12 @@ fn request_keys(edit app: App) {
     if ui.is_pressed(:char(digit)) { app.type_digit(digit) }
   }
 
+  ui.on_event(event => {
+    :paste(text) = event else return false
+    app.paste(text)
+    true
+  })
+
   if is_backspace_pressed() { app.remove_digit() }
   if ui.is_pressed(:enter, help: "begin") { app.begin_requested() }
   if ui.is_pressed(:escape, help: "cancel") { app.open_programme() }
@@ -135,16 +141,22 @@ fn programme_screen(app: App) {
       if app.last_encore is some(last) {
         programme_line(app, " ", :encore(last.number), last.errand)
       }
-    })
 
-    if app.scene is :asking(request) {
-      request_line(app, request)
-    } else {
-      ui.label(
-        "Press Enter to dance, a number to begin that room, or e for an encore.",
-        style: muted,
-      )
-    }
+      // The screen has no row to spare, so this notice takes the gap above the request.
+      has_notice = app.scene is :asking(request) and request.follows_bad_paste
+      ui.label(if has_notice { "Only a number can be pasted." } else { "" }, style: Style {
+        color: danger_color,
+      })
+
+      if app.scene is :asking(request) {
+        request_line(app, request)
+      } else {
+        ui.label(
+          "Press Enter to dance, a number to begin that room, or e for an encore.",
+          style: muted,
+        )
+      }
+    })
   })
 }
 

@@ -715,3 +715,11 @@ test "a paste does nothing unless a number is being asked for" (seed: u32) {
 
   expect evening.app == before and not evening.session.has_quit()
 }
+
+test "the notice about a paste fits beside the refusal of a zero, and Enter clears it" {
+  var evening = Evening {}
+  screen = evening.press("e999\rpe0\r{pasted(each("", " \n", "1 2", "-1", "#12"))}")
+  expect screen.contains(paste_notice) and not screen.contains("…") and screen.contains("q quit")
+  expect screen.contains("Encores run from 1 to 999. Which encore? _   Enter alone begins 1.")
+  expect evening.press("0{pasted("x")}\r") == screen_from_start("e999\rpe0\r")
+}

@@ -61,6 +61,17 @@ fn main() {
     }
   })
 
+  // The first paste is longer than term_ui would take in one piece, if it were left to choose.
+  session("{program}", (terminal, edit screen) => {
+    wait_for(terminal, edit screen, "The Anteroom")
+    terminal.add("e\x1b[200~{"4".repeat(17 << 20)}q\x1b[201~".bytes)
+    wait_for(terminal, edit screen, "Only a number can be pasted.")
+    terminal.add("\x1b[200~ 123\r\x1b[201~\r".bytes)
+    wait_for(terminal, edit screen, "Encore 123 ")
+    terminal.add("\x1b]3".bytes)
+    wait_for(terminal, edit screen, "3. The Orangery")
+  })
+
   // No crossing from any beat is longer than this one.
   session("{program} --encore 363", (terminal, edit screen) => {
     wait_for(terminal, edit screen, "36 at best")

@@ -128,7 +128,29 @@ fn request_keys(edit app: App) {
 }
 
 fn programme_screen(app: App) {
-  ui.column(width: :at_most(80), height: :fill, gap: 1, padding: (4, 0), () => {
+  ui.column(width: :at_most(80), height: :fill, padding: (4, 0), () => {
+    programme_page(app)
+
+    // The screen has no row to spare, so this notice takes the gap above the request.
+    if app.scene is :asking(request) and request.follows_bad_paste {
+      ui.label("Only a number can be pasted.", style: Style { color: danger_color })
+    } else {
+      ui.label("")
+    }
+
+    if app.scene is :asking(request) {
+      request_line(app, request)
+    } else {
+      ui.label(
+        "Press Enter to dance, a number to begin that room, or e for an encore.",
+        style: muted,
+      )
+    }
+  })
+}
+
+fn programme_page(app: App) {
+  ui.column(gap: 1, () => {
     ui.label("♪  W A L T Z   I N   S E V E N  ♪", style: heading)
     ui.text(introduction)
     ui.text(marks)
@@ -140,21 +162,6 @@ fn programme_screen(app: App) {
       )
       if app.last_encore is some(last) {
         programme_line(app, " ", :encore(last.number), last.errand)
-      }
-
-      // The screen has no row to spare, so this notice takes the gap above the request.
-      has_notice = app.scene is :asking(request) and request.follows_bad_paste
-      ui.label(if has_notice { "Only a number can be pasted." } else { "" }, style: Style {
-        color: danger_color,
-      })
-
-      if app.scene is :asking(request) {
-        request_line(app, request)
-      } else {
-        ui.label(
-          "Press Enter to dance, a number to begin that room, or e for an encore.",
-          style: muted,
-        )
       }
     })
   })

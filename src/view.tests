@@ -723,3 +723,10 @@ test "the notice about a paste fits beside the refusal of a zero, and Enter clea
   expect screen.contains("Encores run from 1 to 999. Which encore? _   Enter alone begins 1.")
   expect evening.press("0{pasted("x")}\r") == screen_from_start("e999\rpe0\r")
 }
+
+test "a small screen still shows the number that's being typed, and the notice about a paste" {
+  var evening = Evening {}
+  evening.session.resize(each((70, 20), (80, 23), (80, 14), (40, 30)))
+  screen = evening.press("e12{pasted("x")}")
+  expect screen.contains("Which encore? 12_") and screen.contains(paste_notice)
+}

@@ -1,7 +1,7 @@
 # Notes
 
 ## Open questions
-- Should a beat from which there's no way across be refused? The ticket lets the band come in on any of the seven, but rule 1 says that every ballroom can be crossed, and there would be no best to show. So for now it's refused. That's beats 2, 3, 5 and 6 in room 4, all but 1 and 5 in room 7, and at least one beat in 699 of the encores. A few encores, such as 28, can only be crossed from beat 1.
+- Should Alt+`[` and Alt+Shift+`O` put away the question about quitting? Any key but `y` should, but those two should also do nothing on their own. For now they do nothing, and the question stays.
 
 ## Rules that must always hold
 1. Every ballroom that I'm offered can be crossed, from the beat on which the band comes in.
@@ -16,6 +16,9 @@
 10. The band's beat changes only the step that's demanded of me, and never what the dancers do.
 11. The best in the heading is the fewest beats for the crossing that I'm dancing.
 12. If I never choose a beat, I play just as I did before there was a choice.
+13. I can see every mark on the floor, with 256 colours, 16 or none.
+14. `q` alone never loses a best or a crossing that's under way.
+15. A paste never spends a beat, begins a room or quits.
 
 ## The band's first beat
 - On the floor, 1 to 7 choose the beat of the bar on which the band comes in, and spend no beat. The choice is open, and the screen says so, while no beat has been danced and she hasn't broken step. Taking everything back opens it again. At other times those keys do nothing on the floor.
@@ -35,15 +38,26 @@
 - 3, 6, 9 and so on also need a hand. They add two couples who change partners, only one of whose leads offers, and a chaperone, without whom the best crossing would be shorter.
 - In an encore, no dancer ever stands on the goal, and a change of partners comes before the best crossing ends.
 - Each passes the checks of the seven rooms, appears within a second and fits 80 by 24. None is composed until it's asked for.
-- When a number is asked for, a fourth digit does nothing, and leading zeros count as digits. Enter with no digits begins the lowest encore not yet delivered this evening, or 1 if all are. Zero is refused and asked for afresh, and the refusal stays until Enter or Esc. Esc goes back to the programme, q quits, and other keys do nothing.
+- When a number is asked for, a fourth digit does nothing, and leading zeros count as digits. Enter with no digits begins the lowest encore not yet delivered this evening, or 1 if all are. Zero is refused and asked for afresh, and the refusal stays until Enter or Esc. Esc goes back to the programme, q does as it does elsewhere, and other keys do nothing.
+- There, a paste of digits is as if they were typed, and spaces and line breaks around them are ignored. Any other paste, even an empty one or one with a tab, types nothing, and the screen says that only a number can be pasted. That stays until a digit is typed or pasted, even a fourth, or until Backspace, Enter or Esc. Everywhere else, including the question about quitting, a paste does nothing.
 - `--encore` with anything but a whole number from 1 to 999 gets a message on standard error and status 2, and leaves the screen alone.
 - After a delivery, Enter begins the next encore. After encore 999 or room 7, it opens the programme.
 - The programme counts the different encores delivered this evening. It shows the last one begun, with the player's best for it, even after one of the seven rooms has been begun since.
+
+## Quitting
+- `q` asks first if the programme has any best, or if the crossing has at least one beat danced and isn't delivered, even from the programme. Otherwise it quits at once, as it does after a misstep on the first beat, or a delivery from another beat than 1.
+- The question takes the place of the list of keys, and says that nothing is saved. `y` quits with status 0. Any other key, even `q` or `Y`, only puts the question away.
+- Ctrl-C ends the game at once with status 130. Ctrl-Z and Ctrl-L leave the question showing, and so does a key that the game can't read, such as the middle of the keypad.
+
+## Colours
+- Each couple and its track have a colour of their own, unlike the chaperone's and that of `!`.
+- With 16 colours, the couples are cyan, magenta and yellow. Tracks, `!` and the marks for her choices are on black, whatever their tile.
 
 ## Other rules
 - A dance key that the beat doesn't allow breaks step, and so does Space when no hand is offered. The dance then stops as it was before that key, until it's taken back or the room is restarted.
 - Keys that aren't dance keys spend no beat. Hints and taking back are free. Capital letters do nothing.
 - Keys do the same however quickly they're typed. So Alt with a key, which a terminal sends as Esc and that key, counts as those two.
+- The exceptions are Alt+`[` and Alt+Shift+`O`, since arrow keys begin with the same bytes. On their own they do nothing, and keys that come within 50 ms may be taken as the rest of such a key.
 - She can't sit out a beat, but she can take a hand on any kind of beat.
 - Two dancers collide if they need the same tile in a beat, counting the middle of a glide, or pass through each other. She may follow onto a tile that's being left.
 - While she's carried, she stays on the same side of the couple (its north, say) and faces as it does. Any dance key spends one beat, and the bar keeps counting.

@@ -6,7 +6,7 @@ A puzzle for the terminal. The band plays seven beats to the bar, and you have t
     tmp/main
     tmp/main --encore 12
 
-It needs a UTF-8 terminal of at least 80 by 24, and says so in a smaller one.
+It needs a UTF-8 terminal of at least 80 by 24, and says so in a smaller one. It can have 256 colours, 16 or none.
 
 ## How to play
 You are the `@`. Stop on the `♥`. The bar at the top says what the next beat demands:
@@ -30,7 +30,9 @@ A couple's track is marked `•`, and its figure begins and ends at `◇`. A han
 | p or Esc | Opens the programme, where 1 to 7 begin a room |
 | e | In the programme, asks for an encore's number |
 | Enter | Leaves the programme, or goes on after a delivery |
-| q | Quits |
+| q | Quits. If you have a best or a crossing under way, it asks first, and y quits |
+
+Nothing is saved when you quit. Alt with a key counts as Esc and then that key, except that Alt+`[` and Alt+Shift+`O` do nothing on their own, since arrow keys begin with the same bytes.
 
 ## Another beat
 The band comes in on beat 1 unless you choose another, which makes a new dance of a room that you know. Only the band moves: you and the dancers start as usual. The best in the heading, the marks and the hints follow your choice, which lasts until you begin a room or an encore. From some beats there's no way across, and the game says so and keeps the beat that it had.
@@ -38,7 +40,7 @@ The band comes in on beat 1 unless you choose another, which makes a new dance o
 These crossings are for fun. Only one from beat 1 counts in the programme.
 
 ## Encores
-Type a number from 1 to 999 and press Enter, or just press Enter for the lowest that you haven't delivered this evening. Backspace removes a digit, and Esc cancels. A number always gives the same ballroom, so you can swap numbers with other players. From beat 1, the best crossing takes 15 to 40 beats, and they come in threes:
+Type or paste a number from 1 to 999 and press Enter, or just press Enter for the lowest that you haven't delivered this evening. Backspace removes a digit, and Esc cancels. A number always gives the same ballroom, so you can swap numbers with other players. From beat 1, the best crossing takes 15 to 40 beats, and they come in threes:
 
 - **1, 4, 7 and so on** have couples in your way.
 - **2, 5, 8 and so on** add open floor, so you need a hand.
@@ -58,6 +60,8 @@ These rules hold in any room and on any beat, wherever the band came in. The pro
 - **Taking back.** It restores the crossing just as it was before the last move or misstep. Restarting puts you on the entrance and keeps the band's beat, and hints and opening or closing the programme don't move you.
 - **Going on.** It puts you on the entrance of the next room or encore. After room 7 or encore 999, it opens the programme instead. Going on, like beginning any room or encore, brings the band in on beat 1.
 - **Choosing an encore.** Enter begins the one whose number you typed. If you typed nothing, it begins the lowest that you haven't delivered from beat 1 this evening, or encore 1 if you've delivered them all. A zero leaves you where you were.
+- **Pasting.** It changes nothing but the request for a number, so it spends no beat and begins no room. What it types is only tested.
+- **Quitting.** `q` quits at once exactly when you have no best, and your crossing is delivered or has no beat danced. Otherwise it asks, and the game quits only at `y`. Asking, and putting the question away, change nothing else. Ctrl-C and signals still end the game at once.
 - **The same encore.** Apart from the band's beat, the room that you dance in is the one that's composed from that number alone, whatever you played before.
 - **Where you stand.** You're never in a wall, a pillar, another dancer or the chaperone's gaze, from the entrance on, whatever you have taken back.
 
@@ -82,5 +86,8 @@ Many of these are compared with a plain model of the rules, in src/model.tests, 
 - That hints are right. They're compared with the model on random detours and dead ends, from every beat of each room's route wherever the band comes in, and in random rooms.
 - The reason that's given for a misstep. Offers and actions are compared with the model on every tile and beat of the seven rooms, and in random rooms.
 - The marks for your choices, the gaze and the end of a ride. They're compared with the model on random detours in the seven rooms and in some encores, from beat 1 and from others.
+- That every mark can be seen, and that the couples and the chaperone differ in colour. Screens are read back through a terminal emulator, and with 16 colours their contrast is measured as xterm and the Linux console show them. A fingerprint shows if the floor's look changes with 256 colours or none.
+- That no key is lost after Esc. Every pair of printable ASCII characters is tried behind it, except those that begin with `[` or `O`.
+- That a paste is told from typing, and does nothing unless a number is asked for. This needs a terminal that marks its pastes, as most do.
 - Reading the floor plans and the figures' notation.
 - Which key calls which action, typing a number, `--encore`, the count of encores delivered, and the rest of the screen.

@@ -4,6 +4,7 @@ import sockets { FakeSignals }
 import system { FakeEnv, FakeLog, FakeStdin, FakeStdout }
 import unix { FakeTerminal }
 import extra/tui { Frame }
+import ./evening { Evening, errands }
 import ./screens { styles_of }
 
 with Env = FakeEnv.new(),
@@ -29,7 +30,7 @@ test "Esc opens the programme, even if the next key is close behind it" {
   Stdin.after(2s + 20ms, "3")
   Stdin.after(3s, "q")
 
-  var app = App.new(programme.errands())
+  var app = App.new(errands)
   expect run_on_screen(edit app) == :quit
   expect app.errand().title == "The Orangery"
 }
@@ -39,28 +40,22 @@ const keys: List<Text> =
 
 test "keys do the same however quickly they're typed" (seed: u32) {
   run_as_written()
-  var app = App.new(programme.errands()), rng = random.new(seed)
-  var expected = copy app, session = ui.Session.new((80, 24)), time = 1s
+  var app = App.new(errands), rng = random.new(seed)
+  var expected = Evening {}, time = 1s
   for _ in 0..30 {
     key = keys[rng.below(keys.size)]
     time += [0ms, 20ms, 1s][rng.below(3)]
     Stdin.after(time, key)
-    session.send_keys(key)
-    _ = session.render((edit provider) => with ui.View = edit provider {
-      view.show(edit expected, Palette(:ansi256))
-    })
+    _ = expected.press(key)
   }
 
   // This quits whether or not q asks first.
   Stdin.after(time + 1s, "qy")
-  session.send_keys("qy")
-  _ = session.render((edit provider) => with ui.View = edit provider {
-    view.show(edit expected, Palette(:ansi256))
-  })
+  _ = expected.press("qy")
 
   expect run_on_screen(edit app) == :quit
-  expect app.current == expected.current and app.crossing.guest == expected.crossing.guest
-  expect app == expected
+  expect app.current == expected.app.current and app.crossing.guest == expected.app.crossing.guest
+  expect app == expected.app
 }
 
 test "Ctrl-C isn't a success" {
@@ -180,8 +175,6 @@ test "Alt with [ or O does nothing on its own, and the keys that begin with them
   screen = last_screen().text()
   expect screen.contains("[3 step]") and screen.contains("2 beats danced")
 }
-
-const errands = programme.errands()
 
 // Returns the state after these keys are typed on the floor of room 1, with a pause before each.
 fn after_typing(typed: [Text], pause: Duration) -> App {

@@ -1,7 +1,6 @@
-// A Session runs the view with no terminal.
 import colors { ColorSupport }
 import random
-import ./dance { Action }
+import ./evening { Evening, anteroom_route, errands, key_for, screen_after }
 import ./floor { Floor }
 import ./helpers { ferry_room }
 import ./model
@@ -9,43 +8,22 @@ import ./room { BarBeat, Room }
 import ./route { Ballroom }
 import ./screens
 
-const errands = programme.errands()
-const anteroom_route = "dwswwdddddssd"
-
-fn draw(edit session: ui.Session, edit app: App, support: ColorSupport) -> tui.Frame {
-  session.render((edit provider) => with ui.View = edit provider {
-    show(edit app, Palette(support))
-  })
-}
-
-fn render(edit session: ui.Session, edit app: App) -> Text {
-  draw(edit session, edit app, :ansi256).text()
-}
-
-// Returns the text on the screen after these keys are typed in the room of that number.
-fn screen_after(keys: Str, number: Size = 1) -> Text {
-  var app = App.new(errands), session = ui.Session.new((80, 24))
-  app.begin(:room(number - 1))
-  session.send_keys(keys)
-  render(edit session, edit app)
-}
-
 test "each arrow or letter spends one beat, and other keys spend none" {
-  expect screen_after(each("", "x\r\t")).contains("[1 glide]")
-  expect screen_after(each("dwas", "\x1b[C\x1b[A\x1b[D\x1b[B"))
+  expect screen_after(each("1", "1x\r\t")).contains("[1 glide]")
+  expect screen_after(each("1dwas", "1\x1b[C\x1b[A\x1b[D\x1b[B"))
     .contains("4 beats danced, 13 at best")
-  expect screen_after("dwas") == screen_after("\x1b[C\x1b[A\x1b[D\x1b[B")
-  expect screen_after("dwas").contains("[5 glide]")
+  expect screen_after("1dwas") == screen_after("1\x1b[C\x1b[A\x1b[D\x1b[B")
+  expect screen_after("1dwas").contains("[5 glide]")
 }
 
 test "a misstep is explained, and can be undone" {
-  expect screen_after("w").contains("You broke step: a glide goes only the way that you face")
-  expect screen_after("d ").contains("You broke step: nobody was offering a hand")
-  expect screen_after(each("d u", "dw\x7f", "dwsrd")) == screen_after("d")
+  expect screen_after("1w").contains("You broke step: a glide goes only the way that you face")
+  expect screen_after("1d ").contains("You broke step: nobody was offering a hand")
+  expect screen_after(each("1d u", "1dw\x7f", "1dwsrd")) == screen_after("1d")
 }
 
 test "Backspace takes back a beat on a terminal that sends it as Ctrl-H" {
-  expect screen_after("dw\x08").contains("1 beat danced")
+  expect screen_after("1dw\x08").contains("1 beat danced")
 }
 
 // README.md's keys that have more than one name, or that terminals send in more than one way.
@@ -59,109 +37,86 @@ const same_keys: List<List<Text>> = [
 ]
 
 test "every form of a key does the same, on every kind of screen" {
-  (before, number) =
-    each(("d", 1), ("dw ", 1), ("dh", 1), ("dp", 1), (anteroom_route, 1), ("dwsssd ", 3))
+  before = each("1d", "1dw ", "1dh", "1dp", "1{anteroom_route}", "3dwsssd ")
   for forms in same_keys {
-    expected = screen_after("{before}{forms[0]}", number)
-    for form in forms { expect screen_after("{before}{form}", number) == expected }
+    expected = screen_after("{before}{forms[0]}")
+    for form in forms { expect screen_after("{before}{form}") == expected }
   }
 }
 
 test "the open floor and the chaperone each have their own words" {
-  expect screen_after("ddd", 3).contains("You broke step: nobody crosses the open floor alone")
-  expect screen_after("ddwdwddd", 6).contains("You broke step: the chaperone spots the note")
+  expect screen_after("3ddd").contains("You broke step: nobody crosses the open floor alone")
+  expect screen_after("6ddwdwddd").contains("You broke step: the chaperone spots the note")
 }
 
 test "a hint lasts until the next key" {
-  expect screen_after("h").contains("Hint: press →. You can be there in 13 beats.")
-  expect not screen_after(each("hd", "dhu", "hr")).contains("Hint")
+  expect screen_after("1h").contains("Hint: press →. You can be there in 13 beats.")
+  expect not screen_after(each("1hd", "1dhu", "1hr")).contains("Hint")
 }
 
 test "a dead end is pointed out" {
-  expect screen_after("dwww").contains("There's no safe glide from here")
-  expect screen_after("dwwwh").contains("Take back 1 beat.")
+  expect screen_after("1dwww").contains("There's no safe glide from here")
+  expect screen_after("1dwwwh").contains("Take back 1 beat.")
 }
 
 test "a delivered note is read, and Enter goes on to the next room" {
-  expect screen_after(anteroom_route)
+  expect screen_after("1{anteroom_route}")
     .contains("Delivered in 13 beats. Nobody could do it in fewer!")
-  expect screen_after(anteroom_route).contains("I have saved you a dance.")
-  expect screen_after("{anteroom_route}\r").contains("2. The Long Gallery")
+  expect screen_after("1{anteroom_route}").contains("I have saved you a dance.")
+  expect screen_after("1{anteroom_route}\r").contains("2. The Long Gallery")
 }
 
 test "Space takes an offered hand" {
-  expect screen_after("dwsssd", 3).contains("Gustav offers his hand")
-  expect screen_after("dwsssd ", 3).contains("Gustav carries you for 3 more beats")
+  expect screen_after("3dwsssd").contains("Gustav offers his hand")
+  expect screen_after("3dwsssd ").contains("Gustav carries you for 3 more beats")
 }
 
 test "the dance card spells out each figure, and counts down to the change of partners" {
-  before = screen_after("dswswda", 5)
+  before = screen_after("5dswswda")
   expect before.contains("Emil & Klara, in 8") and before.contains("+Ivo & Rosa, in 4")
   expect before.contains("↑ ⇐ ⇐ ← ↓ ⇒ ⇒ →") and before.contains("partners in 1 beat")
 
-  after = screen_after("dswswdad", 5)
+  after = screen_after("5dswswdad")
   expect after.contains("+Ivo & Klara, in 8") and after.contains("Emil & Rosa, in 4")
   expect after.contains("partners in 8 beats")
 }
 
 test "the programme begins any room, and keeps the crossing that was interrupted" {
-  expect screen_after("p7").contains("7. The Grand Ballroom")
-  expect screen_after(each("p", "p8", "p0")).contains("W A L T Z")
-  expect screen_after("dwpdd\r") == screen_after("dw")
+  expect screen_after("1p7").contains("7. The Grand Ballroom")
+  expect screen_after(each("1p", "1p8", "1p0")).contains("W A L T Z")
+  expect screen_after("1dwpdd\r") == screen_after("1dw")
 }
 
 test "the programme shows the best crossing of each room" {
   slower = "dddssdddwwssaddww"
-  expect not screen_after("p").contains("♥")
-  expect screen_after("{slower}p").contains("♥ in {slower.size}, 13 at best")
-  expect screen_after(each("{slower}r{anteroom_route}p", "{anteroom_route}r{slower}p"))
+  expect not screen_after("1p").contains("♥")
+  expect screen_after("1{slower}p").contains("♥ in {slower.size}, 13 at best")
+  expect screen_after(each("1{slower}r{anteroom_route}p", "1{anteroom_route}r{slower}p"))
     .contains("♥ in 13,")
 }
 
 test "a hand that would only bring her back says so" {
-  expect screen_after("dwsssd    ", 3).contains("to set you down here again")
+  expect screen_after("3dwsssd    ").contains("to set you down here again")
 }
 
 test "a lead who withholds his hand says why" {
   var blocked = ferry_room()
   blocked.floor = Floor.parse(".~~~..\n.~~~..\n..#~..\n*.....")
   errand = Errand { title: "", advice: "", note: "", ballroom: Ballroom.new(blocked) }
-  var app = App.new([errand]), session = ui.Session.new((80, 24))
-  session.send_keys("\rssd")
-  expect render(edit session, edit app)
+  var evening = Evening { app: App.new([errand]) }
+  expect evening.press("\rssd")
     .contains("Anton offers no hand: in the figure ahead, a wall or a pillar is in the way.")
 }
 
-// Asks for a hint and does as it says, once for each beat of the best crossing. Returns the keys
-// that it was told to press. Nothing may be cut off on the way.
-fn follow_hints(edit session: ui.Session, edit app: App) -> Text {
-  keys = [("↑", "w"), ("←", "a"), ("↓", "s"), ("→", "d"), ("Space", " ")]
-  expect not render(edit session, edit app).contains("…")
-
-  var pressed = ""
-  for _ in 0..app.ballroom.route.size {
-    session.send_keys("h")
-    hinted = render(edit session, edit app)
-    (_, key) =
-      keys.first_where(((name, _)) => hinted.contains("Hint: press {name}")) else panic("no hint")
-    session.send_keys(key)
-    pressed.add(key)
-    expect not render(edit session, edit app).contains("…")
-  }
-
-  pressed
-}
-
 test "the whole evening can be played by the hints on the screen, and always fits 80 by 24" {
-  var app = App.new(errands), session = ui.Session.new((80, 24))
+  var evening = Evening {}
   for errand in errands {
-    session.send_keys("\r")
-    _ = follow_hints(edit session, edit app)
-    expect render(edit session, edit app).contains(errand.note)
+    _ = evening.press("\r")
+    expect evening.follow_hints().size == errand.ballroom.route.size
+    expect evening.screen().contains(errand.note)
   }
 
-  session.send_keys("\r")
-  expect render(edit session, edit app).count("♥ in") == 7
+  expect evening.press("\r").count("♥ in") == 7
 }
 
 test "any keys can be pressed on a screen of any size" (
@@ -170,25 +125,17 @@ test "any keys can be pressed on a screen of any size" (
   columns: u8,
   rows: u8,
 ) {
-  var app = App.new(errands), session = ui.Session.new((Int(columns), Int(rows)))
-  app.begin(:room(room % errands.size))
-  _ = render(edit session, edit app)
+  var evening = Evening {}
+  evening.session.resize((Int(columns), Int(rows)))
+  _ = evening.press("{room % errands.size + 1}")
   for choice in choices.first_items(60) {
-    events = session.active_events()
-    before = app.crossing.guest.beat
-    session.send_event(events[choice % events.size])
-    _ = render(edit session, edit app)
-    if session.has_quit() { return }
-    expect app.crossing.guest.beat <= before + 1
+    events = evening.session.active_events()
+    before = evening.app.crossing.guest.beat
+    evening.session.send_event(events[choice % events.size])
+    _ = evening.screen()
+    if evening.session.has_quit() { return }
+    expect evening.app.crossing.guest.beat <= before + 1
   }
-}
-
-table keys_for(action: Action) -> [Str; 2] {
-  :go(:north) => ["w", "\x1b[A"]
-  :go(:east)  => ["d", "\x1b[C"]
-  :go(:south) => ["s", "\x1b[B"]
-  :go(:west)  => ["a", "\x1b[D"]
-  :take_hand  => [" ", " "]
 }
 
 // `trail` is where she has been after each beat so far.
@@ -221,7 +168,7 @@ fn Expected.press(edit self, room: Room, edit rng: random.Rng) -> Text {
         if not @is_stopped { @trail.push(model.after(room, now, action)) }
       }
 
-      keys_for(action)[rng.below(2)]
+      [key_for(action).letter, key_for(action).arrow][rng.below(2)]
     }
   }
 }
@@ -230,70 +177,47 @@ test "the keys move her as the model does, from any beat of any room's route" (
   seed: u32,
   first_beat: BarBeat,
 ) {
-  var app = App.new(errands), session = ui.Session.new((80, 24)), rng = random.new(seed)
-  app.begin(:room(rng.below(errands.size)))
-  session.send_keys("{first_beat}")
-  _ = render(edit session, edit app)
-  ballroom = copy app.ballroom
-  var expected = Expected { trail: [model.state_of(app.crossing.guest)] }
+  var evening = Evening {}, rng = random.new(seed)
+  _ = evening.press("{rng.below(errands.size) + 1}{first_beat}")
+  ballroom = copy evening.app.ballroom
+  var expected = Expected { trail: [model.state_of(evening.app.crossing.guest)] }
   for beat, action in ballroom.route[..rng.between(0, ballroom.route.size)] {
-    session.send_keys(keys_for(action)[0])
+    _ = evening.press(key_for(action).letter)
     expected.trail.push(model.after(ballroom.room, expected.trail[beat], action))
   }
 
   for _ in 0..40 {
-    session.send_keys(expected.press(ballroom.room, edit rng))
-    expect not render(edit session, edit app).contains("…")  // Nothing is cut off at 80 by 24.
-    expect model.state_of(app.crossing.guest) == expected.trail.last()
-    expect (app.crossing.misstep is not none) == expected.is_stopped
+    keys = expected.press(ballroom.room, edit rng)
+    expect not evening.press(keys).contains("…")  // Nothing is cut off at 80 by 24.
+    expect model.state_of(evening.app.crossing.guest) == expected.trail.last()
+    expect (evening.app.crossing.misstep is not none) == expected.is_stopped
   }
 }
 
 test "encore 2 is crossed by the hints in the beats shown, with a hand, and Enter begins encore 3" {
-  var app = App.new(errands), session = ui.Session.new((80, 24))
-  app.begin(:encore(2))
-  best = app.errand().ballroom.route.size
-  expect 15 <= best <= 40
-    and render(edit session, edit app).contains("0 beats danced, {best} at best")
+  var evening = Evening {}
+  evening.app.begin(:encore(2))
+  best = evening.app.errand().ballroom.route.size
+  expect 15 <= best <= 40 and evening.screen().contains("0 beats danced, {best} at best")
 
-  expect follow_hints(edit session, edit app).has(' ')
-  delivered = render(edit session, edit app)
+  expect evening.follow_hints().has(' ')
+  delivered = evening.screen()
   expect delivered.contains("Delivered in {best} beats. Nobody could do it in fewer!")
-  expect delivered.contains(app.errand().note) and not app.errand().note.is_blank()
+  expect delivered.contains(evening.app.errand().note) and not evening.app.errand().note.is_blank()
 
-  session.send_keys("\r")
-  expect render(edit session, edit app).starts_with("Encore 3 ")
+  expect evening.press("\r").starts_with("Encore 3 ")
 }
 
 test "every encore fits 80 by 24, on every beat of its best crossing" {
-  var app = App.new(errands), session = ui.Session.new((80, 24))
-  app.begin(:encore(each(1..=999)))
-  for action in copy app.errand().ballroom.route {
-    screen = render(edit session, edit app)
+  var evening = Evening {}
+  evening.app.begin(:encore(each(1..=999)))
+  var screen = evening.screen()
+  for action in copy evening.app.errand().ballroom.route {
     expect not screen.contains("…") and screen.contains("q quit")
-    session.send_keys(keys_for(action)[0])
+    screen = evening.press(key_for(action).letter)
   }
 
-  screen = render(edit session, edit app)
   expect not screen.contains("…") and screen.contains("Nobody could do it in fewer!")
-}
-
-// A game as it starts, and the screen that it's played on.
-type Evening { app: App = App.new(errands), session: ui.Session = ui.Session.new((80, 24)) }
-
-fn Evening.press(edit self, keys: Str) -> Text {
-  @session.send_keys(keys, uses_alt: false)
-  render(edit @session, edit @app)
-}
-
-fn Evening.deliver(edit self) {
-  _ = @press(@app.ballroom.route.map(action => "{keys_for(action)[0]}").join(""))
-  expect @app.crossing.is_delivered()
-}
-
-fn screen_from_start(keys: Str) -> Text {
-  var evening = Evening {}
-  evening.press(keys)
 }
 
 test "e asks for a number, whose digits begin no room" {
@@ -308,13 +232,13 @@ test "e asks for a number, whose digits begin no room" {
 test "an encore is the same however it's come to" {
   var started = Evening {}
   started.app.begin(:encore(12))
-  expected = started.press("")
-  expect screen_from_start(each("e12\r", "e500\rwdspe012\r", "e12\rp3pe12\r")) == expected
+  expected = started.screen()
+  expect screen_after(each("e12\r", "e500\rwdspe012\r", "e12\rp3pe12\r")) == expected
 
   var restarted = Evening {}
   _ = restarted.press("e12\r")
   for action in copy restarted.app.errand().ballroom.route[..4] {
-    _ = restarted.press(keys_for(action)[0])
+    _ = restarted.press(key_for(action).letter)
   }
 
   expect restarted.app.crossing.guest.beat == 4 and restarted.press("r") == expected
@@ -322,7 +246,7 @@ test "an encore is the same however it's come to" {
 
 test "the programme counts the different encores delivered, and shows the last one begun" {
   var evening = Evening {}
-  expect evening.press("").contains("0 encores delivered")
+  expect evening.screen().contains("0 encores delivered")
   for keys in ["e1\r", "r", "pe3\r"] {
     _ = evening.press(keys)
     evening.deliver()
@@ -338,7 +262,7 @@ test "the programme counts the different encores delivered, and shows the last o
   // One of the seven doesn't count, and doesn't displace the encore.
   _ = evening.press("1{anteroom_route}")
   expect evening.press("p").contains("2 encores delivered")
-    and evening.press("").contains("Encore 3 ")
+    and evening.screen().contains("Encore 3 ")
 
   expect evening.press("e\r").starts_with("Encore 2 ")
   undelivered = evening.press("p")
@@ -363,11 +287,11 @@ test "zero is refused, and cancelling leaves the crossing as it was" {
     and not refused.contains("…")
   expect not evening.press("3\x1b").contains("Which encore?")
   expect evening.press("\r") == danced and danced.contains("1 beat danced")
-  expect evening.press("u") == screen_after("")
+  expect evening.press("u") == screen_after("1")
 }
 
 test "the number is asked for afresh after a zero or Esc" {
-  expect screen_from_start(each("e0\r5\r", "e7\x1be5\r", "e\x7f\x7f5\r")).starts_with("Encore 5 ")
+  expect screen_after(each("e0\r5\r", "e7\x1be5\r", "e\x7f\x7f5\r")).starts_with("Encore 5 ")
 }
 
 test "while a number is asked for, q asks to quit and other keys do nothing" {
@@ -381,7 +305,7 @@ test "while a number is asked for, q asks to quit and other keys do nothing" {
 }
 
 test "the programme explains the marks, and fits 80 by 24 at its fullest" {
-  screen = screen_from_start(each("", "e999\rp", "e999\rpe0\r"))
+  screen = screen_after(each("", "e999\rp", "e999\rpe0\r"))
   expect [
     "• a couple's track",
     "◇ where its figure",
@@ -395,11 +319,11 @@ test "a small screen says what size is needed, and the keys still work" {
   var evening = Evening {}
   expect not evening.press("7").contains("80 by 24")
   evening.session.resize(each((70, 20), (79, 24), (80, 23), (200, 5), (20, 50), (20, 4)))
-  expect evening.press("").contains("needs 80 by 24")
+  expect evening.screen().contains("needs 80 by 24")
   expect evening.press(each("w", "wp", "wpe")).contains("needs 80 by 24")
 
   evening.session.resize(each((80, 24), (120, 40)))
-  expect not evening.press("").contains("80 by 24") and evening.app.crossing.guest.beat == 1
+  expect not evening.screen().contains("80 by 24") and evening.app.crossing.guest.beat == 1
 }
 
 test "a beat that's danced on a small screen is shown once it's enlarged" {
@@ -408,7 +332,7 @@ test "a beat that's danced on a small screen is shown once it's enlarged" {
   evening.session.resize(each((70, 20), (1, 1), (0, 0)))
   _ = evening.press("w")
   evening.session.resize((80, 24))
-  expect evening.press("") == screen_after("w", 7) and evening.press("").contains("1 beat danced")
+  expect evening.screen() == screen_after("7w") and evening.screen().contains("1 beat danced")
 }
 
 // Whether the bar marks that beat, and the heading has those counts.
@@ -446,22 +370,20 @@ test "a beat can be chosen only before she dances or breaks step, and u and r ke
 }
 
 test "choosing beat 1 again is like never having chosen" {
-  expect screen_after("21") == screen_after("")
-  expect screen_after("21{anteroom_route}p").contains("The Anteroom            ♥ in 13, 13 at best")
+  expect screen_after("121") == screen_after("1")
+  expect screen_after("121{anteroom_route}p")
+    .contains("The Anteroom            ♥ in 13, 13 at best")
 }
 
 test "a quicker crossing from another beat leaves the programme's best alone" {
-  expect screen_after("{anteroom_route}r2ddwwdddddssdp") == screen_after("{anteroom_route}p")
+  expect screen_after("1{anteroom_route}r2ddwwdddddssdp") == screen_after("1{anteroom_route}p")
 }
 
 test "the verdict on a slower crossing names the best from the chosen beat" {
   var evening = Evening {}
   _ = evening.press("\r2ws")
-  while evening.app.crossing.hint() is some(:play(action, _)) {
-    _ = evening.press(keys_for(action)[0])
-  }
-
-  expect evening.press("").contains("It can be done in 12.")
+  _ = evening.follow_hints()
+  expect evening.screen().contains("It can be done in 12.")
 }
 
 test "the couples and their change of partners take no notice of the band's beat" {
@@ -473,8 +395,8 @@ test "the couples and their change of partners take no notice of the band's beat
   // She and her marks are above these rows of the floor, and the couples are in them.
   expect chosen.lines()[9..18] == before.lines()[9..18]
 
-  _ = follow_hints(edit evening.session, edit evening.app)
-  expect evening.press("").contains("Delivered in 21 beats. Nobody could do it in fewer!")
+  _ = evening.follow_hints()
+  expect evening.screen().contains("Delivered in 21 beats. Nobody could do it in fewer!")
 }
 
 test "the programme keeps the chosen beat, unless it begins a room" {
@@ -488,34 +410,35 @@ test "the programme keeps the chosen beat, unless it begins a room" {
 test "an encore from another beat may take over 40, and doesn't count as delivered" {
   var evening = Evening {}
   evening.app.begin(:encore(15))
-  begun = evening.press("")
+  begun = evening.screen()
   expect shows(begun, "1 step", 0, 38) and shows(evening.press("7"), "7 step", 0, 86)
 
-  _ = follow_hints(edit evening.session, edit evening.app)
-  expect evening.press("").contains("Delivered in 86 beats. Nobody could do it in fewer!")
-  expect evening.press("p").contains("0 encores delivered") and not evening.press("").contains("♥")
+  _ = evening.follow_hints()
+  expect evening.screen().contains("Delivered in 86 beats. Nobody could do it in fewer!")
+  expect evening.press("p").contains("0 encores delivered") and not evening.screen().contains("♥")
   expect evening.press("e15\r") == begun
 }
 
 test "choosing a beat clears the hint, but a digit that does nothing leaves it" {
-  expect screen_after("h2") == screen_after("2")
-  expect screen_after("2h").contains("You can be there in 12 beats.")
-  expect screen_after("dh2") == screen_after("dh")
+  expect screen_after("1h2") == screen_after("12")
+  expect screen_after("12h").contains("You can be there in 12 beats.")
+  expect screen_after("1dh2") == screen_after("1dh")
 }
 
 test "a beat with no way across is refused, and the band keeps the one that it had" {
   refused = each(2, 3, 5, 6)
-  screen = screen_after("4{refused}", 4)
+  screen = screen_after("44{refused}")
   expect shows(screen, "4 step", 0, 37) and not screen.contains("…")
   expect screen.contains("no way across from beat {refused}, so the band still comes in on beat 4.")
 
   next = each("h", "r", "u", "w", "7")
-  expect screen_after("4{refused}{next}", 4) == screen_after("4{next}", 4)
+  expect screen_after("44{refused}{next}") == screen_after("44{next}")
 }
 
 test "the keys 1 to 7 are mentioned just while the choice is open" {
-  expect screen_after(each("", "2", "h", "du", "wu", "dr")).contains("Press 1 to 7")
-  expect not screen_after(each("d", "w", "dwu", "p", anteroom_route)).contains("Press 1 to 7")
+  expect screen_after(each("1", "12", "1h", "1du", "1wu", "1dr")).contains("Press 1 to 7")
+  expect not screen_after(each("1d", "1w", "1dwu", "1p", "1{anteroom_route}"))
+    .contains("Press 1 to 7")
 }
 
 test "every room and encore fits 80 by 24 while the choice is open, whichever beat is asked for" {
@@ -533,17 +456,16 @@ test "every room and encore fits 80 by 24 while the choice is open, whichever be
 }
 
 test "every screen of the evening can be read with 256 colors, 16 or none, hints and all" {
-  support = each(ColorSupport.ansi256, :ansi16, :no_color)
-  var app = App.new(errands), session = ui.Session.new((80, 24))
+  var evening = Evening { support: each(ColorSupport.ansi256, :ansi16, :no_color) }
   for index, errand in errands {
-    crossing = errand.ballroom.route.map(action => "{keys_for(action)[0]}h")
+    crossing = errand.ballroom.route.map(action => "{key_for(action).letter}h")
     for keys in ["{index + 1}"] + crossing + ["p"] {
-      session.send_keys(keys)
-      screens.expect_legible(draw(edit session, edit app, support), support)
+      _ = evening.press(keys)
+      screens.expect_legible(evening.frame(), evening.support)
     }
   }
 
-  expect app.best_beats.size == 7
+  expect evening.app.best_beats.size == 7
 }
 
 fn asks_to_quit(screen: Str) -> Bool {
@@ -585,17 +507,13 @@ test "q alone never loses a best or a crossing that's under way, whatever was pl
   var evening = Evening {}, rng = random.new(seed), has_best = false
   evening.app.begin(if rng.chance(0.8) { :room(0) } else { :encore(1) })
   for _ in 0..15 {
-    if rng.chance(0.1) {
-      while evening.app.scene is :floor and evening.app.crossing.hint() is some(:play(action, _)) {
-        _ = evening.press(keys_for(action)[0])
-      }
-    }
+    if rng.chance(0.1) and evening.app.scene is :floor { _ = evening.follow_hints() }
 
     (room, now) = (copy evening.app.crossing.room, model.state_of(evening.app.crossing.guest))
     has_best = has_best or (model.has_arrived(room, now) and room.first_beat == 1)
     is_under_way = now.beat > 0 and not model.has_arrived(room, now)
 
-    (screen, before) = (evening.press(""), copy evening.app)
+    (screen, before) = (evening.screen(), copy evening.app)
     asked = evening.press("q")
     expect evening.session.has_quit() == not (has_best or is_under_way)
     if not evening.session.has_quit() {
@@ -621,7 +539,7 @@ test "the question about quitting covers only the list of keys, and shows on a s
   expect not asked.contains("q quit")
 
   evening.session.resize(each((70, 20), (200, 5), (20, 50), (30, 4)))
-  small = evening.press("").words().list().join(" ")
+  small = evening.screen().words().list().join(" ")
   expect small.contains("Nothing is") and small.contains("saved.") and small.contains("to quit")
 }
 
@@ -721,7 +639,7 @@ test "the notice about a paste fits beside the refusal of a zero, and Enter clea
   screen = evening.press("e999\rpe0\r{pasted(each("", " \n", "1 2", "-1", "#12"))}")
   expect screen.contains(paste_notice) and not screen.contains("…") and screen.contains("q quit")
   expect screen.contains("Encores run from 1 to 999. Which encore? _   Enter alone begins 1.")
-  expect evening.press("0{pasted("x")}\r") == screen_from_start("e999\rpe0\r")
+  expect evening.press("0{pasted("x")}\r") == screen_after("e999\rpe0\r")
 }
 
 test "a small screen still shows the number that's being typed, and the notice about a paste" {

@@ -73,3 +73,13 @@ pub fn Evening.follow_hints(edit self) -> Text {
 
   pressed
 }
+
+// Whether the bar marks that beat, and the heading has those counts.
+pub fn shows(screen: Str, marked: Str, danced: Int, best: Int) -> Bool {
+  screen.lines()[0].ends_with(" {danced.with_noun("beat", "beats")} danced, {best} at best")
+    and screen.lines()[1].contains("[{marked}]")
+}
+
+pub fn asks_to_quit(screen: Str) -> Bool {
+  screen.contains("Nothing is saved") and screen.contains("y to quit") and not screen.contains("…")
+}

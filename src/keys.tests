@@ -39,6 +39,16 @@ test "every form of a key does the same, on every kind of screen" {
   }
 }
 
+test "capitals, and arrows with Shift or Ctrl, do nothing" {
+  var evening = Evening {}
+  (screen, before) = (evening.press("1"), copy evening.app)
+  for key in ["D", "W", "A", "S", "Q", "H", "R", "U", "P", "\x1b[1;2C", "\x1b[1;5C"] {
+    expect evening.press(key) == screen and evening.app == before
+  }
+
+  expect not evening.session.has_quit()
+}
+
 test "Alt with [ or O does nothing on any screen" {
   var evening = Evening {}
   before = evening.press(each("", "e1", "1dh", "1dq"))

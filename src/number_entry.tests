@@ -31,6 +31,15 @@ test "zero is refused, and cancelling leaves the crossing as it was" {
   expect evening.press("u") == screen_after("1")
 }
 
+test "the refusal of a zero outlasts digits and Backspace, but not Esc" {
+  var evening = Evening {}
+  expect evening.press("e0\r4").contains("Encores run from 1 to 999. Which encore? 4_")
+  expect evening.press("\x7f").contains("Encores run from 1 to 999. Which encore? _")
+
+  afresh = evening.press("\x1be")
+  expect afresh.contains("Which encore? _") and not afresh.contains("Encores run from")
+}
+
 test "the number is asked for afresh after a zero or Esc" {
   expect screen_after(each("e0\r5\r", "e7\x1be5\r", "e\x7f\x7f5\r")).starts_with("Encore 5 ")
 }

@@ -30,6 +30,14 @@ test "q asks first if there's a best, and keeps the number that was being typed"
   expect not asks_to_quit(screen) and not evening.session.has_quit()
 }
 
+test "the middle of the keypad leaves the question showing, and Alt with y only puts it away" {
+  var evening = Evening {}
+  danced = evening.press("1d")
+  expect asks_to_quit(evening.press("q\x1b[E"))
+  expect evening.press("\x1by") == danced and shows(danced, "2 step", 1, 13)
+  expect not evening.session.has_quit()
+}
+
 test "the question about quitting covers only the list of keys, and shows on a small screen" {
   var evening = Evening {}
   before = evening.press(each("7w", "3dwsssd ", "1{anteroom_route}", "e999\rp1dpe0\r"))

@@ -1,9 +1,8 @@
+import ./helpers { all_places, errands }
 import ./model
 
-const errands = programme.errands()
-
 test "the first undelivered encore is the lowest, or 1 if they've all been delivered" {
-  var app = App.new(programme.errands())
+  var app = App.new(errands)
   for number in 1..=999 {
     expect app.first_undelivered() == number and app.encores_delivered() == number - 1
     app.best_beats[:encore(number)] = 20
@@ -14,8 +13,7 @@ test "the first undelivered encore is the lowest, or 1 if they've all been deliv
 
 test "in every room and encore, a beat has the model's best, or is refused if the model has none" {
   var app = App.new(errands)
-  number = each(0..7 + 999)
-  app.begin(if number < 7 { :room(number) } else { :encore(number - 6) })
+  app.begin(each(all_places))
   for first_beat in 1..=7 {
     before = copy app
     room = Room { ..app.errand().ballroom.room, first_beat }

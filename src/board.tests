@@ -3,9 +3,8 @@ import colors { ColorSupport }
 import random
 import sha256
 import ./encore
-import ./helpers { actions, at, couple, empty_room, ferry_room, uneven_bar, watched_room }
+import ./helpers { actions, at, couple, empty_room, errands, ferry_room, uneven_bar, watched_room }
 import ./model { Spot, State }
-import ./programme
 import ./route { Ballroom, NoRoute }
 import ./screens { look_alike, style_at, styles_of }
 
@@ -61,8 +60,6 @@ test "the gaze that's drawn is that of the coming beat" {
   expect drawn(room, "")[0] == " @►          òó"
   expect drawn(room, "s")[0] == "   !   !   ! òó"
 }
-
-const errands = programme.errands()
 
 // Returns the tiles that have one of these symbols in that cell of theirs.
 fn marked(frame: Frame, cell: (Int, Int), symbols: Str) -> Set<Spot> {

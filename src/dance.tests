@@ -1,11 +1,10 @@
 import ./helpers {
   at, couple, danced, empty_room, ferry_room, random_room, tiles, uneven_bar, watched_room,
+  wide_floor,
 }
 import ./model
 import ./programme
 import ./room { BarBeat }
-
-const wide_floor = ".......\n.......\n.......\n.......\n......."
 
 test "each beat of the bar demands its own step, and the eighth is the first again" {
   room = empty_room(wide_floor, uneven_bar)

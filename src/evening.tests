@@ -4,11 +4,9 @@ import extra/term_ui as ui
 import extra/tui { Frame }
 import ./app { App }
 import ./dance { Action }
+import ./helpers { errands }
 import ./palette { Palette }
-import ./programme
 import ./view
-
-pub const errands = programme.errands()
 
 // These keys are a best crossing of room 1.
 pub const anteroom_route = "dwswwdddddssd"

@@ -1,8 +1,8 @@
 // What's said beside and below the floor. The floor itself is tested in board.tests.
 import ./app { App }
-import ./evening { Evening, anteroom_route, errands, screen_after, shows }
+import ./evening { Evening, anteroom_route, screen_after, shows }
 import ./floor { Floor }
-import ./helpers { ferry_room }
+import ./helpers { errands, ferry_room }
 import ./programme { Errand }
 import ./route { Ballroom }
 

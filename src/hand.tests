@@ -73,7 +73,7 @@ test "offers match the model on every tile and beat of every ballroom" {
   }
 }
 
-test "offers match the model in any room" (seed: u32, first_beat: u8) {
+test "offers match the model in any room" (seed: u32, from: u8) {
   place = random_room(seed)
-  for beat in Int(first_beat)..Int(first_beat) + 30 { expect_offers_match(place, beat) }
+  for beat in Int(from)..Int(from) + 30 { expect_offers_match(place, beat) }
 }

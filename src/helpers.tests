@@ -1,10 +1,20 @@
-// Small rooms and short ways to dance in them, for the other tests.
+// Rooms, and short ways to dance in them, for the other tests.
 import random { Rng }
+import ./app { Place }
 import ./dance { Action, Guest }
 import ./figure { Figure }
 import ./floor { Floor }
 import ./pose { Direction, Footwork, Pose, Tile }
+import ./programme
 import ./room { Couple, Exchange, Lead, Room }
+
+pub const errands = programme.errands()
+
+// The seven rooms, and then the 999 encores.
+pub const all_places = List.filled_by(7, index => Place.room(index))
+  + List.filled_by(999, index => Place.encore(index + 1))
+
+pub const wide_floor = ".......\n.......\n.......\n......."
 
 pub const uneven_bar: [Footwork; 7] = [:glide, :step, :step, :turn, :glide, :step, :turn]
 pub const only_steps: [Footwork; 7] = [:step; 7]

@@ -1,6 +1,7 @@
 // What the keys do on the floor, and the forms in which terminals send them.
 import random
-import ./evening { Evening, anteroom_route, errands, key_for, screen_after }
+import ./evening { Evening, anteroom_route, key_for, screen_after }
+import ./helpers { errands }
 import ./model
 import ./room { BarBeat, Room }
 

@@ -4,7 +4,8 @@ import sockets { FakeSignals }
 import system { FakeEnv, FakeLog, FakeStdin, FakeStdout }
 import unix { FakeTerminal }
 import extra/tui { Frame }
-import ./evening { Evening, errands }
+import ./evening { Evening }
+import ./helpers { errands }
 import ./screens { styles_of }
 
 with Env = FakeEnv.new(),

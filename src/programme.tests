@@ -3,7 +3,7 @@ import ./route { shortest }
 
 fn rooms() -> List<Room> { errands().map(errand => errand.ballroom.room) }
 
-fn fewest_beats(room: Room) -> Int? { shortest(room, Guest.new(room)).map(route => route.size) }
+fn route_length(room: Room) -> Int? { shortest(room, Guest.new(room)).map(route => route.size) }
 
 fn figures(room: Room) -> List<Figure> {
   var all = room.couples.map(couple => couple.figure)
@@ -47,9 +47,9 @@ test "everything in a room repeats after its period" {
 
 test "what a room introduces matters to its route" {
   [_, gallery, oranges, _, cotillion, garden, grand] = rooms() else panic("there are seven rooms")
-  expect fewest_beats(Room { ..gallery, couples: [] }) == 17
-  expect fewest_beats(Room { ..oranges, couples: [] }) is none
-  expect fewest_beats(Room { ..cotillion, exchange: none }) is none
-  expect fewest_beats(Room { ..garden, chaperone: none }) == 18
-  expect fewest_beats(Room { ..grand, chaperone: none }) == 21
+  expect route_length(Room { ..gallery, couples: [] }) == 17
+  expect route_length(Room { ..oranges, couples: [] }) is none
+  expect route_length(Room { ..cotillion, exchange: none }) is none
+  expect route_length(Room { ..garden, chaperone: none }) == 18
+  expect route_length(Room { ..grand, chaperone: none }) == 21
 }

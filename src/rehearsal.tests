@@ -1,8 +1,6 @@
-import ./helpers { at, couple, empty_room, random_room, watched_room }
+import ./helpers { at, couple, empty_room, random_room, watched_room, wide_floor }
 import ./model
 import ./room { Couple, Exchange }
-
-const wide_floor = ".....\n.....\n.....\n....."
 
 fn room_with(couples: [Couple], plan: Str = wide_floor) -> Room {
   Room { ..empty_room(plan), couples }

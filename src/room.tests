@@ -1,7 +1,5 @@
-import ./helpers { at, couple, empty_room, random_room, watched_room }
+import ./helpers { at, couple, empty_room, random_room, watched_room, wide_floor }
 import ./model
-
-const wide_floor = ".......\n.......\n.......\n......."
 
 fn named(name: Str, start: Pose, notation: Str) -> Couple {
   Couple { ..couple(start, notation), lead: Lead { name, is_gallant: true } }

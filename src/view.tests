@@ -1,6 +1,7 @@
 // How the screens fit terminals of each size and kind.
 import colors { ColorSupport }
-import ./evening { Evening, errands, key_for, screen_after }
+import ./evening { Evening, key_for, screen_after }
+import ./helpers { all_places, errands }
 import ./screens
 
 test "every encore fits 80 by 24, on every beat of its best crossing" {
@@ -17,8 +18,7 @@ test "every encore fits 80 by 24, on every beat of its best crossing" {
 
 test "every room and encore fits 80 by 24 while the choice is open, whichever beat is asked for" {
   var evening = Evening {}
-  number = each(0..7 + 999)
-  evening.app.begin(if number < 7 { :room(number) } else { :encore(number - 6) })
+  evening.app.begin(each(all_places))
   advice = evening.app.errand().advice
   for key in "1234567".chars {
     screen = evening.press("{key}")

@@ -43,14 +43,14 @@ fn expect_of_its_kind(number: Int, room: Room, best: Int) {
   expect (room.chaperone is not none) == is_third and (room.exchange is not none) == is_third
   if number % 3 == 1 {
     expect not has_ground(room, :open_floor)
-    expect model.fewest_beats(Room { ..room, couples: [] }, best - 1) is not none
+    expect model.best_within(Room { ..room, couples: [] }, best - 1) is not none
   } else {
     expect has_ground(room, :open_floor) and not has_way_on_foot(room)
   }
 
   if room.exchange is some(pair) {
     expect room.couples[pair.first].lead.is_gallant != room.couples[pair.second].lead.is_gallant
-    expect model.fewest_beats(Room { ..room, chaperone: none }, best - 1) is not none
+    expect model.best_within(Room { ..room, chaperone: none }, best - 1) is not none
   }
 }
 
@@ -61,7 +61,7 @@ test "every encore is of its kind, and its best crossing is the model's" {
   expect errand.title == "Encore {number}"
   expect Footwork.all.all(footwork => room.bar.has(footwork))
   expect model.is_orderly(room)
-  expect 15 <= best <= 40 and model.fewest_beats(room, 40) == best
+  expect 15 <= best <= 40 and model.best_within(room, 40) == best
   expect_fit_company(room)
   expect_of_its_kind(number, room, best)
 }

@@ -144,6 +144,11 @@ pub data Broke { missteps: List<Misstep> }
 
 pub const actions: [Action; 5] = [:go(:north), :go(:east), :go(:south), :go(:west), :take_hand]
 
+fn at_entrance(place: Room) -> State {
+  start = place.entrance
+  State { spot: (start.tile.column, start.tile.row), facing: start.facing, beat: 0 }
+}
+
 pub fn state_of(guest: Guest) -> State {
   State {
     spot: (guest.pose.tile.column, guest.pose.tile.row),
@@ -218,22 +223,26 @@ pub fn choices(place: Room, now: State) -> List<(Action, State)> {
   found
 }
 
+fn folded(now: State, cycle: Int) -> State { State { ..now, beat: now.beat % cycle } }
+
+// There are three searches below, since each can do something that the others can't:
+// - Distances answers from any state, as a test of the hints needs. It's much the slowest.
+// - best_crossing answers only from the entrance, but is quick enough for all seven beats of every
+//   room and encore.
+// - best_within doesn't assume that the room repeats after its cycle, so it would show up a mistake
+//   in that idea, which the other two share with the game's search for a route. But it needs a
+//   limit, so it can't tell that a room has no way across.
+
 // The fewest beats that it takes to deliver the note, from each state that she can get into. A
 // state that has no route isn't listed.
 pub type Distances { cycle: Int, beats: Map<State, Int> = Map() }
 
 pub fn Distances.from(self, now: State) -> Int? { @beats.get(folded(now, @cycle)) }
 
-fn folded(now: State, cycle: Int) -> State { State { ..now, beat: now.beat % cycle } }
-
 // The game searches forward from the guest. This lists every state, and works back from the goals.
 pub fn Distances.new(place: Room) -> Distances {
-  start = place.entrance
   var distances = Distances { cycle: cycle(place) }, successors = Map<State, List<State>>()
-  var waiting: List<State> = [
-    State { spot: (start.tile.column, start.tile.row), facing: start.facing, beat: 0 },
-  ]
-
+  var waiting: List<State> = [at_entrance(place)]
   while waiting.pop() is some(now) {
     if has_arrived(place, now) {
       distances.beats[now] = 0
@@ -257,27 +266,10 @@ pub fn Distances.new(place: Room) -> Distances {
   }
 }
 
-// Follows every way that she can dance, for at most `limit` beats. It's for rooms whose cycle is
-// too long for Distances.
-pub fn fewest_beats(place: Room, limit: Int) -> Int? {
-  start = place.entrance
-  var states =
-    Set.of([State { spot: (start.tile.column, start.tile.row), facing: start.facing, beat: 0 }])
-  for beat in 0..=limit {
-    if states.any(now => has_arrived(place, now)) { return beat }
-    states = Set.of(states.keys().flat_map(now => choices(place, now).map(((_, next)) => next)))
-  }
-
-  none
-}
-
 // Follows every way that she can dance, until she arrives or there's nowhere new to be.
 pub fn best_crossing(place: Room) -> Int? {
-  (start, length) = (place.entrance, cycle(place))
-  var states: List<State> = [
-    State { spot: (start.tile.column, start.tile.row), facing: start.facing, beat: 0 },
-  ]
-
+  length = cycle(place)
+  var states: List<State> = [at_entrance(place)]
   var seen = Set.of(states), beats = 0
   while not states.is_empty() {
     if states.any(now => has_arrived(place, now)) { return beats }
@@ -288,6 +280,17 @@ pub fn best_crossing(place: Room) -> Int? {
     }
 
     beats += 1
+  }
+
+  none
+}
+
+// Follows every way that she can dance, for at most `limit` beats.
+pub fn best_within(place: Room, limit: Int) -> Int? {
+  var states = Set.of([at_entrance(place)])
+  for beat in 0..=limit {
+    if states.any(now => has_arrived(place, now)) { return beat }
+    states = Set.of(states.keys().flat_map(now => choices(place, now).map(((_, next)) => next)))
   }
 
   none

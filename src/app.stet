@@ -2,6 +2,7 @@
 import ./crossing { Crossing, Hint }
 import ./dance { Action }
 import ./encore { Number, compose, last_number }
+import ./number_entry { Edit, NumberEntry }
 import ./programme { Errand }
 import ./room { BarBeat, Room }
 import ./route { Ballroom, NoRoute }
@@ -11,13 +12,7 @@ pub type Place = room(Size) | encore(Number)
 
 pub data Encore { number: Number, errand: Errand }
 
-// What has been typed of an encore's number, since the programme asked or last refused a zero.
-pub data Request { digits: Text = "", follows_zero: Bool = false, follows_bad_paste: Bool = false }
-
-const max_digits = 3
-const spaces_and_line_breaks = ascii_set(" \r\n")
-
-pub type Scene = floor | programme | asking(Request)
+pub type Scene = floor | programme | number_entry(NumberEntry)
 
 // It's shown in place of the prompt, until the crossing changes.
 pub type Remark = hint(Hint) | no_way_from(BarBeat)
@@ -49,7 +44,7 @@ pub type App {
   // An encore depends on its number alone, whatever was played before.
   claim if @last_encore is some(last) { last.errand == compose(last.number) }
   // Nothing else spends a beat, or moves her.
-  claim every method except [begin, begin_requested, choose_beat, go_on, play, restart, take_back] {
+  claim every method except [begin, begin_entered, choose_beat, go_on, play, restart, take_back] {
     @crossing == old @crossing
   }
   // Only a key that's danced can set a record.
@@ -192,66 +187,49 @@ pub fn App.open_programme(edit self) { @scene = :programme }
 
 pub fn App.close_programme(edit self) { @scene = :floor }
 
-pub fn App.ask_for_encore(edit self) { @scene = :asking(Request {}) }
+pub fn App.open_number_entry(edit self) { @scene = :number_entry(NumberEntry {}) }
 
-pub fn App.type_digit(edit self, digit: Char) {
-  require digit.is_digit()
-
-  if edit @scene is :asking(request) {
-    request.follows_bad_paste = false
-    if request.digits.size < max_digits { request.digits.push_char(digit) }
-  }
-}
-
-pub fn App.paste(edit self, text: Str) {
-  // It changes only the request for a number, so it spends no beat and begins no room.
+pub fn App.edit_number(edit self, change: Edit) {
+  // It changes only the number that's being entered, so a paste spends no beat and begins no room.
   claim identical(self, App { ..old self, scene: @scene })
-  claim if old @scene is :asking(_) { @scene is :asking(_) } else { @scene == old @scene }
-
-  digits = text.trim_chars(spaces_and_line_breaks)
-  if not digits.is_empty() and digits.chars.all(symbol => symbol.is_digit()) {
-    for digit in digits.chars { @type_digit(digit) }
-  } else if edit @scene is :asking(request) {
-    request.follows_bad_paste = true
+  claim if old @scene is :number_entry(_) {
+    @scene is :number_entry(_)
+  } else {
+    @scene == old @scene
   }
+
+  if edit @scene is :number_entry(entry) { entry.apply(change) }
 }
 
-pub fn App.remove_digit(edit self) {
-  if edit @scene is :asking(request) {
-    request.follows_bad_paste = false
-    _ = request.digits.pop()
-  }
-}
-
-pub fn App.begin_requested(edit self) {
-  // It begins the encore that was asked for. A zero leaves her where she is.
-  spec asked = if old @scene is :asking(entry) {
-    if entry.digits.is_empty() {
+pub fn App.begin_entered(edit self) {
+  // It begins the encore whose number was entered. A zero leaves her where she is.
+  spec entered = if old @scene is :number_entry(before) {
+    if before.digits.is_empty() {
       some(Int((old self).first_undelivered()))
     } else {
-      entry.digits.to_int()
+      before.digits.to_int()
     }
   } else {
     none
   }
 
-  claim if asked is some(wanted) and 1 <= wanted <= 999 {
+  claim if entered is some(wanted) and 1 <= wanted <= 999 {
     @has_begun(:encore(wanted))
   } else {
     @current == old @current and @crossing == old @crossing
   }
 
-  :asking(request) = @scene else return
-  typed = if request.digits.is_empty() {
+  :number_entry(entry) = @scene else return
+  typed = if entry.digits.is_empty() {
     @first_undelivered()
   } else {
-    request.digits.to_int() else panic("only digits are typed")
+    entry.digits.to_int() else panic("only digits are typed")
   }
 
   if Number.of(typed) is some(number) {
     @begin(:encore(number))
   } else {
-    @scene = :asking(Request { follows_zero: true })
+    @scene = :number_entry(NumberEntry { follows_zero: true })
   }
 }
 

@@ -1,10 +1,11 @@
 // What the screen shows, and what each key does.
 import extra/term_ui as ui
 import extra/tui { Key, Run, Style }
-import ./app { App, Place, Request }
+import ./app { App, Place }
 import ./board { danger_color, safe_color }
 import ./crossing { Crossing }
 import ./dance_card
+import ./number_entry { NumberEntry }
 import ./palette { Palette, gold }
 import ./pose { Direction }
 import ./programme { Errand }
@@ -60,7 +61,7 @@ pub fn show(edit app: App, palette: Palette) {
   match app.scene {
     :floor => ballroom_keys(edit app)
     :programme => programme_keys(edit app)
-    :asking(_) => request_keys(edit app)
+    :number_entry(_) => number_entry_keys(edit app)
   }
 
   if ui.is_pressed(:char('q'), help: "quit") and app.request_quit() { ui.quit() }
@@ -105,25 +106,25 @@ fn programme_keys(edit app: App) {
     app.close_programme()
   }
 
-  if ui.is_pressed(:char('e'), help: "encore") { app.ask_for_encore() }
+  if ui.is_pressed(:char('e'), help: "encore") { app.open_number_entry() }
   for index in 0..app.errands.size {
     if ui.is_pressed(:char(Char(u8('1') + u8(index)))) { app.begin(:room(index)) }
   }
 }
 
-fn request_keys(edit app: App) {
+fn number_entry_keys(edit app: App) {
   for digit in "0123456789".chars {
-    if ui.is_pressed(:char(digit)) { app.type_digit(digit) }
+    if ui.is_pressed(:char(digit)) { app.edit_number(:digit(digit)) }
   }
 
   ui.on_event(event => {
     :paste(text) = event else return false
-    app.paste(text)
+    app.edit_number(:paste(text))
     true
   })
 
-  if is_backspace_pressed() { app.remove_digit() }
-  if ui.is_pressed(:enter, help: "begin") { app.begin_requested() }
+  if is_backspace_pressed() { app.edit_number(:backspace) }
+  if ui.is_pressed(:enter, help: "begin") { app.begin_entered() }
   if ui.is_pressed(:escape, help: "cancel") { app.open_programme() }
 }
 
@@ -131,15 +132,15 @@ fn programme_screen(app: App) {
   ui.column(width: :at_most(80), height: :fill, padding: (4, 0), () => {
     programme_page(app)
 
-    // The screen has no row to spare, so this notice takes the gap above the request.
-    if app.scene is :asking(request) and request.follows_bad_paste {
+    // The screen has no row to spare, so this notice takes the gap above the number.
+    if app.scene is :number_entry(entry) and entry.follows_bad_paste {
       ui.label("Only a number can be pasted.", style: Style { color: danger_color })
     } else {
       ui.label("")
     }
 
-    if app.scene is :asking(request) {
-      request_line(app, request)
+    if app.scene is :number_entry(entry) {
+      entry_line(app, entry)
     } else {
       ui.label(
         "Press Enter to dance, a number to begin that room, or e for an encore.",
@@ -175,14 +176,14 @@ fn programme_line(app: App, key: Str, place: Place, errand: Errand) {
   ui.label("  {key}  {errand.title.pad_end(24)}{record}", style: style)
 }
 
-fn request_line(app: App, request: Request) {
+fn entry_line(app: App, entry: NumberEntry) {
   var runs = List<Run>()
-  if request.follows_zero {
+  if entry.follows_zero {
     runs.push(Run { text: "Encores run from 1 to 999. ", style: Style { color: danger_color } })
   }
 
-  runs.push(Run { text: "Which encore? {request.digits}_", style: heading })
-  if request.digits.is_empty() {
+  runs.push(Run { text: "Which encore? {entry.digits}_", style: heading })
+  if entry.digits.is_empty() {
     runs.push(Run { text: "   Enter alone begins {app.first_undelivered()}.", style: muted })
   }
 

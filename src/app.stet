@@ -17,6 +17,8 @@ pub type Scene = floor | programme | number_entry(NumberEntry)
 // It's shown in place of the prompt, until the crossing changes.
 pub type Remark = hint(Hint) | no_way_from(BarBeat)
 
+pub type QuitOutcome = quit_now | question_shown
+
 pub type App {
   pub readonly errands: List<Errand>,
   pub readonly current: Place = :room(0),
@@ -28,7 +30,7 @@ pub type App {
   pub readonly remark: Remark? = none,
   pub readonly scene: Scene = :programme,
   // The question is shown over the scene, and takes its keys.
-  pub readonly is_asking_to_quit: Bool = false,
+  pub readonly shows_quit_question: Bool = false,
   // The player's shortest crossing of each room this evening, from beat 1.
   pub readonly best_beats: Map<Place, Int> = Map(),
 }
@@ -169,7 +171,7 @@ pub fn App.take_back(edit self) {
   @remark = none
 }
 
-pub fn App.ask_for_hint(edit self) { @remark = @crossing.hint().map(hint => Remark.hint(hint)) }
+pub fn App.give_hint(edit self) { @remark = @crossing.hint().map(hint => Remark.hint(hint)) }
 
 pub fn App.go_on(edit self) {
   // It begins the next room or encore. After the last of either, it opens the programme and leaves
@@ -252,20 +254,20 @@ pub fn App.first_undelivered(self) -> Number {
 
 pub fn App.encores_delivered(self) -> Int { @best_beats.count((place, _) => place is :encore(_)) }
 
-// Returns true if the game may end at once. Otherwise the player is asked first.
-pub fn App.request_quit(edit self) -> Bool {
-  claim result
+pub fn App.try_to_quit(edit self) -> QuitOutcome {
+  // It quits at once exactly when there's nothing to lose, and otherwise just shows the question.
+  claim (result == :quit_now)
     == (@best_beats.size == 0
       and (@crossing.guest.beat == 0 or @crossing.guest.is_at_goal(@crossing.room)))
-  claim identical(self, App { ..old self, is_asking_to_quit: not result })
+  claim identical(self, App { ..old self, shows_quit_question: result == :question_shown })
 
   is_under_way = @crossing.guest.beat > 0 and not @crossing.is_delivered()
-  @is_asking_to_quit = is_under_way or not @best_beats.is_empty()
-  not @is_asking_to_quit
+  @shows_quit_question = is_under_way or not @best_beats.is_empty()
+  if @shows_quit_question { :question_shown } else { :quit_now }
 }
 
-pub fn App.cancel_quit(edit self) {
-  claim identical(self, App { ..old self, is_asking_to_quit: false })
+pub fn App.dismiss_quit_question(edit self) {
+  claim identical(self, App { ..old self, shows_quit_question: false })
 
-  @is_asking_to_quit = false
+  @shows_quit_question = false
 }

@@ -46,9 +46,9 @@ test "the number is asked for afresh after a zero or Esc" {
 
 test "while a number is asked for, q asks to quit and other keys do nothing" {
   var evening = Evening {}
-  asking = evening.press("\rdpe4")
+  entering = evening.press("\rdpe4")
   before = copy evening.app
-  expect evening.press("wasd urhpe-.x\t\x1b[A") == asking and evening.app == before
+  expect evening.press("wasd urhpe-.x\t\x1b[A") == entering and evening.app == before
   expect asks_to_quit(evening.press("q"))
   _ = evening.press("y")
   expect evening.session.has_quit()

@@ -42,8 +42,8 @@ const direction_keys: [(Key, Char, Direction); 4] = [
 pub fn show(edit app: App, palette: Palette) {
   // The game never ends with something to lose, unless the player was asked and pressed y.
   claim before ui.quit() {
-    App.request_quit returned true
-      or (old app.is_asking_to_quit and ui.is_pressed(:char('y')) returned true)
+    App.try_to_quit returned :quit_now
+      or (old app.shows_quit_question and ui.is_pressed(:char('y')) returned true)
   }
 
   ui.with_size((columns, rows) => {
@@ -52,7 +52,7 @@ pub fn show(edit app: App, palette: Palette) {
     ui.key_help()
   })
 
-  if app.is_asking_to_quit {
+  if app.shows_quit_question {
     quit_question()
     quit_keys(edit app)
     return
@@ -64,7 +64,7 @@ pub fn show(edit app: App, palette: Palette) {
     :number_entry(_) => number_entry_keys(edit app)
   }
 
-  if ui.is_pressed(:char('q'), help: "quit") and app.request_quit() { ui.quit() }
+  if ui.is_pressed(:char('q'), help: "quit") and app.try_to_quit() is :quit_now { ui.quit() }
 }
 
 // It takes the row that lists the keys. As an overlay, it shows however small the screen is.
@@ -84,7 +84,7 @@ fn quit_keys(edit app: App) {
     :key(:char('y'), :plain) | :key(:char('c' | 'z' | 'l'), :ctrl) => false
     :key(:char('[' | 'O'), :alt) => false  // These do nothing anywhere, since arrows begin so.
     :key(_, _) => {
-      app.cancel_quit()
+      app.dismiss_quit_question()
       true
     }
     else => false
@@ -202,7 +202,7 @@ fn ballroom_keys(edit app: App) {
   if ui.is_pressed(:char(' '), help: "take a hand") { app.play(:take_hand) }
   if ui.is_pressed(:char('u'), help: "undo") or is_backspace_pressed() { app.take_back() }
   if ui.is_pressed(:char('r'), help: "restart") { app.restart() }
-  if ui.is_pressed(:char('h'), help: "hint") { app.ask_for_hint() }
+  if ui.is_pressed(:char('h'), help: "hint") { app.give_hint() }
   if ui.is_pressed(:char('p'), help: "programme") or ui.is_pressed(:escape) { app.open_programme() }
   if app.crossing.is_delivered() and ui.is_pressed(:enter) { app.go_on() }
 }

@@ -84,6 +84,13 @@ pub fn App.next_place(self) -> Place? {
   }
 }
 
+// Puts her on the entrance, with nothing left over from the last crossing. It isn't a method, since
+// an App's claims don't hold between a change of ballroom and this call.
+fn start_afresh(ballroom: Ballroom, edit crossing: Crossing, edit remark: Remark?) {
+  crossing = Crossing.new(ballroom)
+  remark = none
+}
+
 pub fn App.begin(edit self, place: Place) {
   claim @has_begun(place)
 
@@ -103,16 +110,14 @@ pub fn App.begin(edit self, place: Place) {
 
   @scene = :floor
   @current = place
-  @crossing = Crossing.new(@ballroom)
-  @remark = none
+  start_afresh(@ballroom, edit @crossing, edit @remark)
 }
 
 pub fn App.restart(edit self) {
   claim @current == old @current and @crossing.room == old @crossing.room
   claim @crossing.is_at_entrance()
 
-  @crossing = Crossing.new(@ballroom)
-  @remark = none
+  start_afresh(@ballroom, edit @crossing, edit @remark)
 }
 
 // Every ballroom that's offered can be crossed, so this refuses a beat from which this one can't.
@@ -136,8 +141,7 @@ pub fn App.choose_beat(edit self, first_beat: BarBeat) {
     return
   }
 
-  @crossing = Crossing.new(@ballroom)
-  @remark = none
+  start_afresh(@ballroom, edit @crossing, edit @remark)
 }
 
 pub fn App.play(edit self, action: Action) {

@@ -4,19 +4,15 @@ import ./crossing { Crossing }
 import ./dance { Guest, allows }
 import ./figure { Figure }
 import ./floor { Floor, Ground }
-import ./palette { Paint, Palette }
+import ./palette {
+  Paint, Palette, chaperone_color, danger_color, gaze_background, ink, ivory, safe_color,
+}
 import ./pose { Direction, Footwork, Move, Tile }
 import ./room { Room }
 
 // A tile of this many cells looks square.
 const tile_columns = 4
 const tile_rows = 2
-
-const ink: Color = :numbered(16)
-const ivory: Color = :numbered(231)
-const gaze_background: Color = :numbered(88)
-pub const safe_color: Color = :numbered(120)
-pub const danger_color: Color = :numbered(210)
 
 data Look { top: Text, bottom: Text, paint: Paint }
 
@@ -112,7 +108,7 @@ fn Board.draw_ground(edit self) {
       style = Style { color: look.paint.color, background: @background(tile) }
       @put(tile, (0, 0), look.top, style)
       @put(tile, (0, 1), look.bottom, style)
-      if @watched.has(tile) { @mark(tile, (3, 0), "!", danger_color) }
+      if @watched.has(tile) { @mark(tile, (3, 0), "!", chaperone_color) }
     }
   }
 }
@@ -136,7 +132,7 @@ fn Board.draw_dancers(edit self, room: Room, beat: Int) {
     @draw_dancer(couple.figure, beat, initials, @palette.couple_color(index))
   }
 
-  if room.chaperone is some(chaperone) { @draw_dancer(chaperone, beat, " òó ", danger_color) }
+  if room.chaperone is some(chaperone) { @draw_dancer(chaperone, beat, " òó ", chaperone_color) }
 }
 
 fn Board.draw_dancer(edit self, figure: Figure, beat: Int, face: Str, color: Color) {

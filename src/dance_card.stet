@@ -3,7 +3,7 @@ import extra/term_ui as ui
 import extra/tui { Color, Run, Style }
 import ./board
 import ./figure { Figure }
-import ./palette { Palette }
+import ./palette { Palette, chaperone_color }
 import ./room { Room }
 import ./words
 
@@ -20,7 +20,7 @@ pub fn show(room: Room, beat: Int, palette: Palette) {
     }
 
     if room.chaperone is some(chaperone) {
-      entry("The chaperone", chaperone, beat, board.danger_color)
+      entry("The chaperone", chaperone, beat, chaperone_color)
     }
 
     if room.exchange is some(exchange) {

@@ -1,6 +1,19 @@
-// The colors of the floor, for each kind of terminal.
+// All of the game's colors, for each kind of terminal.
 import colors { ColorSupport }
 import extra/tui { Color }
+
+// These need no 16-color form. Such a terminal is sent the nearest of its own, which is named
+// beside each, and board.tests checks that those still stand out wherever they're used on the
+// floor.
+pub const ink: Color = :numbered(16)              // black
+pub const ivory: Color = :numbered(231)           // bright white
+pub const gold: Color = :numbered(220)            // bright yellow
+pub const gaze_background: Color = :numbered(88)  // red
+pub const safe_color: Color = :numbered(120)      // bright green
+pub const danger_color: Color = :numbered(210)    // bright red
+
+// The chaperone and her gaze are a danger too, so no couple may have a color like this one.
+pub const chaperone_color = danger_color
 
 // `shades` are the backgrounds of the light and the dark tiles.
 pub data Paint { color: Color, shades: [Color; 2] }
@@ -15,8 +28,6 @@ pub data Palette {
   behind_marks: Color?,  // If it's none, a mark has the background of its tile.
   has_bold_dancers: Bool,
 }
-
-pub const gold: Color = :numbered(220)
 
 const full = Palette {
   parquet: Paint { color: :numbered(239), shades: [:numbered(237), :numbered(235)] },
@@ -35,7 +46,7 @@ const bright_magenta: Color = :numbered(13)
 const bright_cyan: Color = :numbered(14)
 const bright_white: Color = :numbered(15)
 
-// The nearest of 16 to each color above won't do, since a mark and its tile can come out alike.
+// The nearest of 16 to each color in `full` won't do, since a mark and its tile can come out alike.
 const sixteen = Palette {
   parquet: Paint { color: gray, shades: [:black, :black] },
   open_floor: Paint { color: :white, shades: [:blue, :blue] },

@@ -2,11 +2,11 @@
 import extra/term_ui as ui
 import extra/tui { Key, Run, Style }
 import ./app { App, Place }
-import ./board { danger_color, safe_color }
+import ./board
 import ./crossing { Crossing }
 import ./dance_card
 import ./number_entry { NumberEntry }
-import ./palette { Palette, gold }
+import ./palette { Palette, danger_color, gold, safe_color }
 import ./pose { Direction }
 import ./programme { Errand }
 import ./room { beats_per_bar }

@@ -3,7 +3,7 @@ import extra/term_ui as ui
 import extra/tui { Color, Run, Style }
 import ./board
 import ./figure { Figure }
-import ./palette { Palette, chaperone_color }
+import ./palette { Palette, chaperone_color, muted }
 import ./room { Room }
 import ./words
 
@@ -33,7 +33,7 @@ pub fn show(room: Room, beat: Int, palette: Palette) {
     if not room.couples.is_empty() { ui.label("") }
     ui.text(
       "@ you: arrows or w a s d\no safe   × breaks step\n⇒ glide  → step  ► turn",
-      style: Style { dim: true },
+      style: muted,
     )
   })
 }

@@ -1,5 +1,4 @@
 // What's said beside and below the floor. The floor itself is tested in board.tests.
-import ./app { App }
 import ./evening { Evening, anteroom_route, screen_after, shows }
 import ./floor { Floor }
 import ./helpers { errands, ferry_room }

@@ -1,6 +1,6 @@
-// All of the game's colors, for each kind of terminal.
+// All of the game's colors, for each kind of terminal, and the styles that its screens share.
 import colors { ColorSupport }
-import extra/tui { Color }
+import extra/tui { Color, Style }
 
 // These need no 16-color form. Such a terminal is sent the nearest of its own, which is named
 // beside each, and board.tests checks that those still stand out wherever they're used on the
@@ -14,6 +14,9 @@ pub const danger_color: Color = :numbered(210)    // bright red
 
 // The chaperone and her gaze are a danger too, so no couple may have a color like this one.
 pub const chaperone_color = danger_color
+
+pub const heading = Style { color: gold, bold: true }
+pub const muted = Style { dim: true }
 
 // `shades` are the backgrounds of the light and the dark tiles.
 pub data Paint { color: Color, shades: [Color; 2] }

@@ -1,4 +1,5 @@
 // What the game says to the player about the beat that she's on.
+import ./app { Place }
 import ./crossing { Crossing, Hint }
 import ./dance { Action, Guest }
 import ./hand { within_reach }
@@ -98,4 +99,11 @@ pub fn verdict(spent: Int, fewest: Int) -> Text {
   } else {
     "Delivered in {beats(spent)}. It can be done in {fewest}."
   }
+}
+
+pub table way_on(place: Place, is_last: Bool) -> Str {
+  :room(_)   | false => "Press Enter to carry the reply."
+  :room(_)   | true  => "The answer is yes, and the band goes home. Press Enter."
+  :encore(_) | false => "Press Enter for the next encore."
+  :encore(_) | true  => "The band knows no more encores. Press Enter."
 }

@@ -67,7 +67,7 @@ pub fn compose(number: Number) -> Errand uses nothing {
   kind = kind_of(number)
   var rng = random.new(number)
   loop {
-    (room, _) = attempt(edit rng, kind) else continue
+    room = attempt(edit rng, kind) else continue
     ballroom = Ballroom.new(room) catch _ { panic("a room that was crossed has no route") }
     return Errand {
       title: "Encore {number}",
@@ -78,29 +78,31 @@ pub fn compose(number: Number) -> Errand uses nothing {
   }
 }
 
-// Drafts one room. If it's of its kind, returns it with the beats of its best crossing.
-fn attempt(edit rng: Rng, kind: Kind) -> (Room, Size)? {
-  claim if result is some((found, beats)) { is_puzzle(kind, found, beats) }
+// Drafts one room, and returns it if it's of its kind.
+fn attempt(edit rng: Rng, kind: Kind) -> Room? {
+  claim if result is some(found) {
+    any beats: Size { is_puzzle(kind, found, beats) }
+  }
 
   room = draft(edit rng, kind) catch FigureError(_) { return none }
   best = try best_if_fit(room)
   match kind {
     :plain => {
       _ = try fewest_beats(Room { ..room, couples: [] }, best - 1)
-      (room, best)
+      room
     }
-    :escorted => (room, best)  // The draft has left no way around the open floor.
+    :escorted => room  // The draft has left no way around the open floor.
     :chaperoned => with_chaperone(edit rng, room, best)
   }
 }
 
 // Looks for a chaperone who makes the best crossing longer. Few do, and trying another is much
 // quicker than drafting another room that's fit.
-fn with_chaperone(edit rng: Rng, room: Room, best_without: Size) -> (Room, Size)? {
-  claim if result is some((found, beats)) {
+fn with_chaperone(edit rng: Rng, room: Room, best_without: Size) -> Room? {
+  claim if result is some(found) {
     found == Room { ..room, chaperone: found.chaperone }
+      and best_if_fit(found) is some(beats)
       and beats > best_without
-      and best_if_fit(found) == beats
   }
 
   route = shortest(room, Guest.new(room)) else panic("a room that was crossed has no route")
@@ -108,7 +110,7 @@ fn with_chaperone(edit rng: Rng, room: Room, best_without: Size) -> (Room, Size)
     chaperone = draft_chaperone(edit rng, room.floor) catch FigureError(_) { continue }
     watched = Room { ..room, chaperone }
     if crosses(watched, route) { continue }  // This saves a search, since she isn't in the way.
-    if best_if_fit(watched) is some(best) and best > best_without { return (watched, best) }
+    if best_if_fit(watched) is some(best) and best > best_without { return watched }
   }
 
   none

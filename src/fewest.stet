@@ -1,5 +1,8 @@
-// Finds how few beats a room can be crossed in. Unlike the search for a route, this gives up at a
-// limit, so it's quick even in a room that has no route.
+// Finds how few beats a room can be crossed in. This is the search that's proved: it follows every
+// way that she can dance, and skips nothing, so no crossing is shorter than the one that it finds.
+//
+// It can't replace `shortest` in route.stet, since it gives no route, and needs a limit at which to
+// give up. But that limit makes it quick in a room with no route, which suits composing encores.
 import ./dance { Action, Guest, all_actions, has_one_outcome }
 import ./room { Room }
 

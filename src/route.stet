@@ -9,7 +9,7 @@ import ./room { Room }
 // A room that passed its rehearsal, with a shortest route. The game can be played in nothing else.
 pub type Ballroom { pub readonly room: Room, pub readonly route: List<Action> }
   claim has_safe_entrance(@room) and has_orderly_dancers(@room)
-  claim crosses(@room, @route)
+  // The route can be danced by the rules, and no crossing is shorter.
   claim leads_across(@room, Guest.new(@room), @route)
   claim is_best_crossing(@room, @route.size)
 
@@ -28,6 +28,10 @@ pub fn Ballroom.new(take room: Room) -> Ballroom {
 
   rehearse(room)
   route = shortest(room, Guest.new(room)) else fail NoRoute {}
+
+  // `shortest` isn't proved, so its answer is checked by two functions that are, and the claims on
+  // a Ballroom rest on those. If either objects, the fault is in `shortest` and not in the room, so
+  // this panics rather than refuse a room that can be crossed, or show a best that's wrong.
   if not crosses(room, route) { panic("the search found a route that can't be danced") }
   if fewest_beats(room, route.size) != route.size { panic("the two searches disagree") }
   Ballroom { room, route }
@@ -56,6 +60,7 @@ type Visit { guest: Guest, came_by: (Size, Action)? }
 
 // Searches breadth first. The whole room repeats after its period, so a guest who is back in the
 // same pose a period later has gained nothing. That's what ends the search if there's no route.
+// Unlike `fewest_beats`, it starts anywhere, as a hint does, and gives the route. It's only tested.
 pub fn shortest(room: Room, start: Guest) -> List<Action>? {
   period = room.period()
   var visits: List<Visit> = [Visit { guest: start, came_by: none }]

@@ -149,21 +149,14 @@ pub fn Guest.offered_hand(self, room: Room) -> Hand? {
 
 // Returns the guest one beat later, or fails if she breaks step.
 pub fn Guest.after(self, room: Room, action: Action) -> Guest {
-  // Every legal action is accepted, and no other. It spends one beat on the move that's demanded.
+  // Every legal action is accepted, and no other. It spends one beat on the move that's demanded,
+  // or on being carried by the hand that she holds or takes, until its figure ends.
   claim succeeds == @may(room, action)
   claim if succeeds { @becomes(room, action, result) }
 
-  // She can take a hand exactly when it's offered.
-  claim if @held is none and action is :take_hand { succeeds == (@offered_hand(room) is not none) }
-
-  // Whatever is pressed, it carries her along, and lets go when its figure ends and no sooner.
+  // The rest name harms that must never come to her. They don't use `may` or `becomes`, so they'd
+  // catch a mistake that's made both in those rules and in the code.
   spec carrier = @held else if action is :take_hand { @offered_hand(room) } else { none }
-  claim if carrier is some(held) {
-    succeeds
-      and result.pose == held.pose_at(room, result.beat)
-      and result.held
-        == if result.beat % room.couples[held.couple].figure.beats == 0 { none } else { some(held) }
-  }
 
   // She never sets foot on the open floor alone.
   claim if succeeds and carrier is none { not room.floor.is_open_along(@path_to(result)) }

@@ -91,13 +91,13 @@ The hints, and the reason that's given for a misstep, are only tested. They're c
 It's only tested that floor plans and figures are read correctly, that a good room is accepted, and that one is refused if its change of partners doesn't name two of its couples. The same goes for a beat being refused only if there's no way across, which is compared with the model for every beat of every room and encore. All 999 encores are tested for the rest of their rules, here and in NOTES.md, and for appearing within a second. A fingerprint shows if a change to the code alters one.
 
 ### Your evening
-**It's proved that you're moved only as you ask.** Taking back restores the crossing just as it was before the last move or misstep. Restarting puts you on the entrance and keeps the band's beat. Going on, or entering an encore's number, puts you on the entrance of the right room, from beat 1. Choosing a beat does nothing once you've danced or broken step, and until then it either takes effect or is refused with nothing else changed. Hints, the programme, a zero and a paste don't move you.
+**It's proved that you're moved only as you ask.** Taking back restores the crossing just as it was before the last move or misstep. Restarting puts you on the entrance and keeps the band's beat. Going on, or entering an encore's number, puts you on the entrance of the right room, from beat 1. Choosing a beat does nothing once you've danced or broken step, and until then it either takes effect or is refused with nothing else changed. Asking for a hint, opening or closing the programme, entering a zero and pasting don't move you.
 
 **It's proved that your bests are kept.** A delivery from beat 1 is recorded if it's your best in that room or encore, and nothing else changes the record. `q` quits at once exactly when you have no best and no crossing under way. Otherwise it asks, which changes nothing else, and then quits only at `y`. Ctrl-C and signals are outside this proof, and end the game at once.
 
 What a digit or a paste types, the count of encores delivered and `--encore` are only tested.
 
 ### The keys and the screen
-**These are only tested.** The tests press keys, and read the screen back, in the seven rooms and in encores. They check that each key calls the right action, that a paste is told from typing, and that no key is lost after Esc, apart from `[` and `O`. They also check the best that the heading shows, and that every encore fits 80 by 24 along its best crossing.
+**These are only tested.** The tests press keys, and read the screen back, in the seven rooms and in encores. They check that each key calls the right action, that a paste is told from typing, and that no key is lost after Esc, for every pair of printable ASCII characters that doesn't begin with `[` or `O`. They also check the best that the heading shows, and that every encore fits 80 by 24 along its best crossing.
 
 The marks for your choices, the gaze and the end of a ride are compared with the model on random detours. A terminal emulator shows that every mark can be seen, and that the couples and the chaperone differ in colour. With 16 colours, contrast is measured as xterm and the Linux console show them. A fingerprint shows if the floor's look changes with 256 colours or none.
